@@ -1,6 +1,6 @@
 // Where the pieces stand and who holds each square, and what one order does to that.
 import ./order { Order, Piece, Side, piece_count }
-import ./yard { Square, Yard, square_count, square_toward }
+import ./yard { Square, Steps, Yard, square_count, square_toward }
 
 // Why an order can't be obeyed.
 pub type Hindrance = captured | fence | obstacle(yard.Obstacle) | piece(Piece)
@@ -51,12 +51,12 @@ pub fn Board.score(self, side: Side) -> Int { @holders.count(holder => holder ==
 pub fn Board.lead(self, side: Side) -> Int { @score(side) - @score(side.rival()) }
 
 // The square that the order's piece would be on after some of its steps.
-pub fn Board.square_along(self, order: Order, step: Int) -> Square? {
+pub fn Board.square_along(self, order: Order, step: Steps) -> Square? {
   square_toward(try @place(order.piece), order.direction, step)
 }
 
 // The piece may take a step onto open ground that's empty, and its last step onto a rival too.
-spec fn is_step_clear(board: Board, order: Order, step: Int) -> Bool {
+spec fn is_step_clear(board: Board, order: Order, step: Steps) -> Bool {
   square = board.square_along(order, step) else return false
   board.yard.is_open(square) and every other: Piece {
     board.place(other) != square or (step == order.steps and other.side != order.side())

@@ -1,7 +1,8 @@
 // Short ways for tests to write orders and read boards.
 import ./board { Board }
-import ./order { Order, Piece, Steps }
-import ./yard { Direction }
+import ./game { Game, Turn }
+import ./order { Order, Piece }
+import ./yard { Direction, Steps, Yard }
 
 // Reads an order such as "gray 2 north".
 pub fn order(words: Str) -> Order {
@@ -11,6 +12,30 @@ pub fn order(words: Str) -> Order {
     steps: Steps.of(steps.to_int() else 0) else panic("no such number of steps"),
     direction: Direction.from_name(direction) else panic("no such direction"),
   }
+}
+
+// Reads a turn such as "gray 2 north", or "3: gray 2 north" for a revision of the third line.
+pub fn turn(words: Str) -> Turn {
+  (number, some(amended)) = words.cut(':') else return :write(order(words))
+  :revise((number.to_int() else panic("no such line")) - 1, order(amended))
+}
+
+pub fn game_after(yard: Yard, turns: [Str]) -> Game {
+  var game = Game(yard)
+  for words in turns { game = game.after(turn(words)) }
+  game
+}
+
+// A game in which each pick chooses one of the turns that are allowed.
+pub fn game_by_picks(yard: Yard, picks: [u16]) -> Game {
+  var game = Game(yard)
+  for pick in picks {
+    turns = game.turns()
+    if turns.is_empty() { break }
+    game = game.after(turns[pick % turns.size])
+  }
+
+  game
 }
 
 // Draws each row of a board. S and G are the sides' pieces, s and g are the other squares that they

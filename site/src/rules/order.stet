@@ -1,5 +1,5 @@
 // The two sides, their pieces, and the orders that can be written for them.
-import ./yard { Direction, Square }
+import ./yard { Direction, Square, Steps, max_steps }
 
 pub type Side = scribe | goose
 
@@ -19,9 +19,6 @@ pub table Piece | side: Side | home: Square {
 }
 
 pub const piece_count = 6
-pub const max_steps = 3
-
-pub type Steps = Int where 1 <= it <= max_steps
 
 // An order never names a square, so its meaning depends on every line above it.
 pub data Order { piece: Piece, steps: Steps, direction: Direction }

@@ -16,8 +16,12 @@ pub table Direction | eastward: Int | southward: Int {
   west              | -1            | 0
 }
 
+pub const max_steps = 3
+
+pub type Steps = Int where 1 <= it <= max_steps
+
 // The square that's some steps away, or none if that's beyond the fence.
-pub fn square_toward(from: Square, direction: Direction, steps: Int) -> Square? {
+pub fn square_toward(from: Square, direction: Direction, steps: Steps) -> Square? {
   // Nobody walks off one edge and comes back at another.
   claim if result is some(to) {
     column(to) == column(from) + direction.eastward * steps
