@@ -7,6 +7,10 @@ import ./yard { Yard }
 pub const record_lines = 20
 pub const max_revisions = 6
 
+// The quill is only lent, for this many of its holder's turns. Otherwise the best plan would be to
+// sit on it, and history would never be revised.
+pub const loan_turns = 3
+
 pub type Turn = write(Order) | revise(line: Size, order: Order)
 
 pub fn Turn.order(self) -> Order {
@@ -22,15 +26,21 @@ pub type Game {
   pub readonly history: History,
   pub readonly mover: Side,
   pub readonly quill: Side,
+  pub readonly loan_left: Int,
   pub readonly revisions: Int,
 }
   claim @history.orders.size <= record_lines
   claim 0 <= @revisions <= max_revisions
-  // The quill starts with the goose and changes hands at each use, so each side gets half the ink.
-  claim (@quill == :goose) == (@revisions % 2 == 0)
+  claim 1 <= @loan_left <= loan_turns
 
 pub fn Game.new(yard: Yard) -> Game {
-  Game { history: History(yard), mover: :scribe, quill: :goose, revisions: 0 }
+  Game {
+    history: History(yard),
+    mover: :scribe,
+    quill: :goose,
+    loan_left: loan_turns,
+    revisions: 0,
+  }
 }
 
 pub fn Game.board(self) -> read Board {
@@ -105,15 +115,21 @@ pub fn Game.play(edit self, turn: Turn) {
   claim @history.yard == before.history.yard
 
   claim if succeeds and turn is :write(order) {
-    @history.orders == before.history.orders + [order]
-      and @quill == before.quill
-      and @revisions == before.revisions
+    @history.orders == before.history.orders + [order] and @revisions == before.revisions
+  }
+
+  // An unused quill changes hands when its loan runs out, and no sooner.
+  claim if succeeds and turn is :write(_) {
+    left = before.loan_left - if before.quill == before.mover { 1 } else { 0 }
+    (@quill, @loan_left)
+      == if left == 0 { (before.quill.rival(), loan_turns) } else { (before.quill, left) }
   }
 
   claim if succeeds and turn is :revise(line, order) {
     @history.orders == before.history.orders.with_item_at(line, order)
       and before.quill == before.mover
       and @quill == before.mover.rival()
+      and @loan_left == loan_turns
       and @revisions == before.revisions + 1
   }
 
@@ -134,8 +150,16 @@ pub fn Game.play(edit self, turn: Turn) {
     :write(order) => @history.write(order)
     :revise(line, order) => {
       @history = @history.rewritten(line, order)
-      @quill = @quill.rival()
       @revisions += 1
+    }
+  }
+
+  if @quill == @mover {
+    if turn is :write(_) and @loan_left > 1 {
+      @loan_left -= 1
+    } else {
+      @quill = @quill.rival()
+      @loan_left = loan_turns
     }
   }
 

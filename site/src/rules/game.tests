@@ -58,3 +58,20 @@ test "every game ends, when its twentieth line is written" (yard: Yard, picks: [
   expect game.history.size() == 20 and game.outcome() is not none
   expect game.turns().is_empty()
 }
+
+test "a quill that isn't used passes on after three of its holder's turns" {
+  var game = Game(:rickyard), holders = List<(Side, Int)>()
+  for words in [
+    "gray 1 north", "red 1 south", "gray 1 north", "red 1 west", "gray 1 south", "red 1 north",
+    "gray 1 south", "red 1 east", "1: gray 2 north",
+  ] {
+    game.play(turn(words))
+    holders.push((game.quill, game.loan_left))
+  }
+
+  expect holders == [
+    (:goose, 3), (:goose, 2), (:goose, 2), (:goose, 1), (:goose, 1), (:scribe, 3),
+    (:scribe, 2), (:scribe, 2), (:goose, 3),
+  ]
+  expect game.ink_left() == 5
+}
