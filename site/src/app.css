@@ -1,0 +1,31 @@
+.desk {
+  min-height: 100dvh;
+  padding: 0 max(1rem, 50% - 45rem) 1rem;
+  color: var(--ink);
+  background: #2a1c13 radial-gradient(ellipse at 50% 0, #4d3422, #2a1c13 75%);
+}
+
+header {
+  display: flex;
+  flex-wrap: wrap;
+  align-items: center;
+  justify-content: space-between;
+  gap: 0.25rem 1rem;
+  padding: 0.6rem 0.25rem;
+}
+
+h1 { margin: 0; color: var(--parchment); font-size: clamp(1.2rem, 4.6vw, 1.8rem); font-weight: 400 }
+h1 del { color: #b39c7c; text-decoration: line-through 2px #e0654d }
+h1 ins { color: var(--gilt); background: none; font-style: italic; text-decoration: none }
+
+main {
+  display: grid;
+  grid-template-columns: minmax(0, 1.36fr) minmax(0, 1.1fr) minmax(0, 1fr);
+  gap: 1.5rem;
+  padding: 1rem 1.4rem;
+  border-radius: 10px;
+  background: var(--parchment);
+  box-shadow: inset 0 0 4rem #b98f4640, 0 0.5rem 2rem #0008;
+}
+
+#yard { display: flex; flex-direction: column; gap: 0.6rem }
