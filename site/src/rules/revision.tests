@@ -1,0 +1,30 @@
+import ./helpers { game_after, order }
+
+fn changes(revision: Revision) -> List<Change?> {
+  List.filled_by(revision.after.size(), line => revision.change_at(line))
+}
+
+fn march() -> History {
+  turns = ["blue 2 north", "gold 1 south", "gray 1 north", "gold 3 south", "blue 3 north"]
+  game_after(:rickyard, turns).history
+}
+
+test "a revision tells which later lines it blots, and which capture because of it" {
+  ambush = Revision(march(), 1, order("gold 1 west"))
+  expect ambush.author() == :goose and ambush.struck() == order("gold 1 south")
+  expect changes(ambush) == [none, none, none, :now_captures, :blotted]
+  expect ambush.count(:blotted) == 1 and ambush.count(:returned) == 0
+
+  // The goose was behind by 7 squares to 9, and is now ahead by 7 to 5.
+  expect ambush.swing() == 4
+}
+
+test "a second revision can bring back what the first blotted" {
+  ambush = Revision(march(), 1, order("gold 1 west"))
+  escape = Revision(ambush.after, 0, order("blue 1 west"))
+  expect changes(escape) == [none, none, none, :no_longer_captures, none]
+
+  rescue = Revision(ambush.after, 1, order("gold 1 south"))
+  expect changes(rescue) == [none, none, none, :no_longer_captures, :returned]
+  expect rescue.swing() == -4
+}
