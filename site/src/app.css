@@ -28,4 +28,5 @@ main {
   box-shadow: inset 0 0 4rem #b98f4640, 0 0.5rem 2rem #0008;
 }
 
-#yard { display: flex; flex-direction: column; gap: 0.6rem }
+section { display: flex; flex-direction: column }
+#yard { gap: 0.6rem }

@@ -1,5 +1,5 @@
-import ./rules/board { Board }
-import ./views/farmyard { Farmyard }
+import ./views/playfield { Playfield }
+import ./views/record { Record }
 
 view Page() {
   <div class="desk light">
@@ -8,8 +8,9 @@ view Page() {
     </header>
     <main>
       <section id="yard" aria-label="The yard">
-        <Farmyard board={Board(:rickyard)} label="The yard"/>
+        <Playfield/>
       </section>
+      <section id="record" aria-label="The record"><Record/></section>
     </main>
   </div>
 }

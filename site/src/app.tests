@@ -1,7 +1,82 @@
-import test_tabs { css, open_tab }
+import test_tabs { css, open_tab, wait }
+import ./pages { blotted_lines, holdings, open_game, place_of, storage_key, written_orders }
 
-test "the yard starts with six pieces, each on a square of its own side" with test_tabs {
+with test_tabs
+
+test "the yard starts with six pieces, each on a square of its own side" {
   tab = open_tab("/")
   expect tab.texts(css("#yard .piece")) == ["gray", "blue", "plum", "white", "gold", "red"]
   expect tab.count(css("#yard .plot.scribe")) == 3 and tab.count(css("#yard .plot.goose")) == 3
+}
+
+test "an order is written down, moves its piece, and is answered by the goose" {
+  tab = open_tab("/")
+  tab.click("Blue piece")
+  expect tab.texts(css(".target")) == ["1", "2", "3", "1", "1"]
+  tab.hover("Blue piece, two steps north")
+  expect tab.texts(css("#record .next .order")) == ["Blue piece, two steps north…"]
+
+  tab.click("Blue piece, two steps north")
+  expect written_orders(tab) == ["Blue piece, two steps north."]
+  expect holdings(tab) == [".g.g.g", "......", "......", "..s...", "..s...", "s.s.s."]
+  expect place_of(tab, "blue") == (2, 3)
+  expect tab.count(css(".target, .grip")) == 0
+
+  wait(1s)
+  expect tab.count(css("#record .entry.goose")) == 1 and tab.is_visible("18 lines left")
+  expect tab.attribute("Blue piece", "aria-pressed") == "true"
+}
+
+test "a capture takes the piece off the yard, and is noted" {
+  tab = open_game(["blue 1 east", "gold 3 south"])
+  tab.click("Blue piece")
+  tab.click(css(".target.capture"))
+  expect place_of(tab, "gold") is none and place_of(tab, "blue") == (3, 3)
+  expect tab.texts(css("#record .note")) == ["captures gold"]
+}
+
+test "a blotted order stays in the record, with its reason" {
+  tab = open_game([
+    "blue 2 north", "gold 1 south", "gray 1 north", "gold 3 south", "blue 3 north",
+    "2: gold 1 west",
+  ])
+  expect blotted_lines(tab) == ["5"] and written_orders(tab)[4] == "Blue piece, three steps north."
+  expect tab.texts(css("#record .note")) == ["captures blue", "was captured"]
+  expect holdings(tab) == [".ggg.g", "..g...", "..g...", "..g...", "s.s...", "s.s.s."]
+}
+
+test "a reload in the middle of the goose's turn loses nothing" {
+  tab = open_tab("/")
+  tab.click("Gray piece, three steps north")
+  tab.reload()
+  wait(1s)
+  expect written_orders(tab).size == 2
+    and written_orders(tab)[0] == "Gray piece, three steps north."
+}
+
+test "two tabs share one game, and the goose answers only once" {
+  (first, second) = (open_tab("/"), open_tab("/"))
+  first.click("Gray piece, three steps north")
+  wait(5s)
+  expect written_orders(first).size == 2 and written_orders(second) == written_orders(first)
+}
+
+test "a damaged save starts a fresh game" {
+  tab = open_game(["gray 3 north", "gold 1 south"])
+  tab.store(
+    :local,
+    storage_key,
+    `{"turns":[{"write":{"piece":"gray","steps":1,"direction":"west"}}]}`,
+  )
+  tab.reload()
+  tab.click("Gray piece, one step north")
+  expect written_orders(tab) == ["Gray piece, one step north."]
+}
+
+test "the game goes on when it can't be saved" {
+  tab = open_tab("/")
+  tab.set_storage_full(true)
+  tab.click("Gray piece, three steps north")
+  wait(1s)
+  expect written_orders(tab).size == 2
 }

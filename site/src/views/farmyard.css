@@ -17,3 +17,7 @@ path { fill: none; stroke-linecap: round; stroke-linejoin: round }
 
 .piece { transition: translate 0.4s ease-in-out }
 .tag { fill: var(--parchment-light); stroke: var(--ink); stroke-width: 1.5 }
+
+.trail path { stroke: var(--side-ink); stroke-width: 7 }
+.trail .shaft { stroke-dasharray: 1 13 }
+.trail .balked { stroke: #201a26; stroke-width: 9 }

@@ -1,6 +1,6 @@
 // Draws a board. It's used for the yard in play, and for the small ones beside it.
 import ../rules/board { Board }
-import ../rules/order { Piece, Side }
+import ../rules/order { Order, Piece, Side }
 import ../rules/yard { Square, Yard }
 import ./figures
 
@@ -14,8 +14,9 @@ fn center_x(square: Square) -> Int { yard.column(square) * cell + cell / 2 }
 fn center_y(square: Square) -> Int { yard.row(square) * cell + cell / 2 }
 fn at(square: Square) -> Text { "translate({center_x(square)} {center_y(square)})" }
 
-// A small yard leaves out the lettering, which would be too fine to read.
-pub view Farmyard(board: Board, label: Str, is_small: Bool = false) {
+// A small yard leaves out the lettering, which would be too fine to read. The children are drawn
+// on the ground, under the pieces.
+pub view Farmyard(board: Board, label: Str, is_small: Bool = false, children: view()) {
   <svg
     class="farmyard"
     viewBox="{-verge} {-verge} {field + 2 * verge} {field + 2 * verge}"
@@ -25,6 +26,7 @@ pub view Farmyard(board: Board, label: Str, is_small: Bool = false) {
     <Fence has_compass={not is_small}/>
     for square in 0..yard.square_count { <Plot square={square} holder={board.holders[square]}/> }
     <Obstacles ground={board.yard}/>
+    children()
     for piece in Piece.all {
       square = board.place(piece) else continue
       <Standing piece={piece} square={square} has_tag={not is_small}/>
@@ -103,6 +105,23 @@ view Standing(piece: Piece, square: Square, has_tag: Bool) {
     if has_tag {
       <rect class="tag" x="-25" y="29" width="50" height="19" rx="9"/>
       <text y="43.5">{piece.name}</text>
+    }
+  </g>
+}
+
+// The way that an order goes, from where its piece stands on `board`. One that's impossible is a
+// short stub with a cross.
+pub view Trail(board: Board, order: Order) {
+  from = board.place(order.piece) else return
+  degrees = 90 * Int(order.direction)
+  length = order.steps * cell - 34
+
+  <g class="trail {order.side().name}" transform="{at(from)} rotate({degrees})">
+    if board.allows(order) {
+      <path class="shaft" d="M0 0 V{-length}"/>
+      <path d="M-12 {14 - length} L0 {-length} L12 {14 - length}"/>
+    } else {
+      <path class="balked" d="M-12 -50 l24 -24 m-24 0 l24 24"/>
     }
   </g>
 }

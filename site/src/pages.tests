@@ -1,0 +1,53 @@
+// What the page tests share: opening a game part of the way through, and reading the page back.
+import json
+import test_tabs { BrowserTab, css, open_blank_tab }
+import ./rules/diary { Diary }
+import ./rules/helpers { turn }
+import ./rules/opponent { Opponent }
+
+pub const storage_key = "goose-history"
+
+pub fn open_game(turns: [Str], opponent: Opponent = :gosling) -> BrowserTab {
+  tab = open_blank_tab()
+  tab.store(:local, storage_key, json.encode(Diary {
+    opponent,
+    turns: turns.map(words => turn(words)),
+  }))
+
+  tab.visit("/")
+  tab
+}
+
+pub fn written_orders(tab: BrowserTab) -> List<Text> { tab.texts(css("#record .entry .order")) }
+
+pub fn blotted_lines(tab: BrowserTab) -> List<Text> {
+  tab.texts(css("#record .blotted .line-number"))
+}
+
+// Reads who holds each square of a drawn yard, as rows of s, g and a dot.
+pub fn holdings(tab: BrowserTab, within: Str = "#yard") -> List<Text> {
+  List.filled_by(6, row => {
+    List.filled_by(6, column => holder_mark(tab, within, column, row)).join("")
+  })
+}
+
+fn holder_mark(tab: BrowserTab, within: Str, column: Int, row: Int) -> Text {
+  plot = "{within} .plot[transform='translate({column * 100 + 50} {row * 100 + 50})']"
+  if tab.count(css("{plot}.scribe")) == 1 {
+    "s"
+  } else if tab.count(css("{plot}.goose")) == 1 {
+    "g"
+  } else {
+    "."
+  }
+}
+
+// Where a piece is drawn, as its column and row, or none if it isn't.
+pub fn place_of(tab: BrowserTab, piece: Str, within: Str = "#yard") -> (Int, Int)? {
+  target = css("{within} .piece.{piece}")
+  if tab.count(target) == 0 { return none }
+  style = try tab.attribute(target, "style")
+  [_, x, y] =
+    style.replace("px", "").replace(";", "").words().list() else panic("no place in {style}")
+  ((try x.to_int()) / 100, (try y.to_int()) / 100)
+}

@@ -1,0 +1,44 @@
+.playfield { position: relative; container-type: inline-size }
+
+/* The inset is the farmyard's verge, as a share of its whole width. */
+.squares {
+  position: absolute;
+  inset: calc(100% * 36 / 672);
+  display: grid;
+  grid-template: repeat(6, minmax(0, 1fr)) / repeat(6, minmax(0, 1fr));
+}
+
+button {
+  display: grid;
+  place-items: center;
+  place-content: center;
+  min-height: 0;
+  padding: 0;
+  border-radius: 1.6cqw;
+  background: none;
+  cursor: pointer;
+}
+
+.grip:hover { box-shadow: inset 0 0 0 0.4cqw var(--scribe-ink) }
+.grip[aria-pressed="true"] { box-shadow: 0 0 0 0.6cqw var(--scribe-ink), 0 0 2cqw 0.6cqw #fff }
+
+.target span {
+  display: grid;
+  place-items: center;
+  width: max(1.6rem, 6.6cqw);
+  aspect-ratio: 1;
+  border: 2px solid var(--scribe-ink);
+  border-radius: 50%;
+  color: var(--scribe-ink);
+  background: var(--parchment-light);
+  font-size: max(0.8rem, 3.3cqw);
+  font-weight: 700;
+  line-height: 1;
+  transition: scale 0.12s;
+}
+
+.target:is(:hover, :focus-visible) span { scale: 1.15 }
+
+/* The number moves aside, so that the piece to be captured can be seen. */
+.target.capture { place-content: start end; box-shadow: 0 0 0 0.6cqw var(--rubric) }
+.target.capture span { translate: 25% -25% }

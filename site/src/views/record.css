@@ -1,0 +1,44 @@
+header { display: flex; align-items: baseline; justify-content: space-between }
+header small { color: var(--faded-ink) }
+ol { display: flex; flex: 1; flex-direction: column; margin: 0.3rem 0 0; padding: 0; list-style: none }
+
+li {
+  position: relative;
+  display: flex;
+  flex: 1 0 auto;
+  align-items: center;
+  gap: 0.3rem;
+  min-height: 1.95rem;
+  margin: 0;
+  padding-right: 0.2rem;
+  border-bottom: 1px solid var(--ruling);
+  line-height: 1.1;
+}
+
+.line-number { flex: 0 0 1.3rem; color: var(--rubric); font-size: 0.85rem; text-align: right }
+.portrait { flex: none; width: 1.5rem; height: 1.5rem }
+.wording { position: relative; display: grid; flex: none }
+.order { color: var(--side-ink); font-style: italic; white-space: nowrap }
+.note { margin-left: auto; color: var(--rubric); font-size: 0.8rem; text-align: right }
+
+.entry .order { animation: write 0.5s linear }
+.blank .line-number { color: var(--faded-ink) }
+.blank .order, .blank .portrait { opacity: 0.6 }
+.next { background: #fffaf0a0 }
+
+.blotted .order { color: var(--faded-ink); text-decoration: line-through 2px var(--ink) }
+.blotted .portrait { opacity: 0.4 }
+.blotted .note { color: var(--faded-ink) }
+
+.blot {
+  position: absolute;
+  bottom: -0.6rem;
+  left: 2.6rem;
+  width: 2.3rem;
+  height: 2.3rem;
+  fill: #201a26;
+  animation: splash 0.35s cubic-bezier(0.2, 1.8, 0.5, 1);
+}
+
+@keyframes write { from { clip-path: inset(0 100% 0 0) } to { clip-path: inset(0) } }
+@keyframes splash { from { scale: 0 } }

@@ -1,0 +1,35 @@
+// How the record and the page put things into words.
+import ./rules/board { Board, Fate }
+import ./rules/order { Order }
+import ./rules/yard { Steps }
+
+table steps_text(steps: Steps) -> Str {
+  1 => "one step"
+  2 => "two steps"
+  3 => "three steps"
+}
+
+pub fn capitalized(name: Str) -> Text { "{name[..1].upper_ascii()}{name[1..]}" }
+
+// An order as the record has it, such as "Gray piece, two steps north".
+pub fn order_text(order: Order) -> Text {
+  "{capitalized(order.piece.name)} piece, {steps_text(order.steps)} {order.direction.name}"
+}
+
+// The note in the margin beside an order. One that simply walks needs none.
+pub fn fate_text(fate: Fate) -> Text? {
+  match fate {
+    :walks => none
+    :captures(victim) => "captures {victim.name}"
+    :blotted(:captured) => "was captured"
+    :blotted(:fence) => "hits the fence"
+    :blotted(:obstacle(:pond)) => "hits the pond"
+    :blotted(:obstacle(:haystack)) => "hits the hay"
+    :blotted(:obstacle(:tree)) => "hits a tree"
+    :blotted(:piece(other)) => "{other.name} blocks it"
+  }
+}
+
+pub fn score_text(board: Board) -> Text {
+  "you {board.score(:scribe)}, goose {board.score(:goose)}"
+}
