@@ -1,5 +1,7 @@
 import ./views/playfield { Playfield }
+import ./views/prompt { Prompt }
 import ./views/record { Record }
+import ./views/scoreboard { Scoreboard }
 
 view Page() {
   <div class="desk light">
@@ -8,7 +10,9 @@ view Page() {
     </header>
     <main>
       <section id="yard" aria-label="The yard">
+        <Scoreboard/>
         <Playfield/>
+        <Prompt/>
       </section>
       <section id="record" aria-label="The record"><Record/></section>
     </main>

@@ -1,5 +1,8 @@
 import test_tabs { css, open_tab, wait }
-import ./pages { blotted_lines, holdings, open_game, place_of, storage_key, written_orders }
+import ./pages {
+  blotted_lines, holdings, open_game, pacing, place_of, quill, scores, status, storage_key,
+  written_orders,
+}
 
 with test_tabs
 
@@ -79,4 +82,39 @@ test "the game goes on when it can't be saved" {
   tab.click("Gray piece, three steps north")
   wait(1s)
   expect written_orders(tab).size == 2
+}
+
+test "the scoreboard counts squares, ink and the turns left of the quill's loan" {
+  tab = open_tab("/")
+  expect scores(tab) == ["3", "3"] and quill(tab) == "Goose’s quill, 3 turns left"
+  tab.click("Gray piece, three steps north")
+  expect scores(tab) == ["6", "3"] and status(tab) == "The goose is thinking…"
+  wait(1s)
+  expect quill(tab) == "Goose’s quill, 2 turns left" and status(tab).starts_with("Your turn.")
+
+  revised = open_game(pacing(3) + ["2: gold 2 south"])
+  expect scores(revised) == ["4", "5"] and quill(revised) == "Your quill, 3 turns left"
+  expect revised.name_of(css(".drops")) == "Ink for 5 revisions"
+  expect revised.count(css(".drops .spent")) == 1
+}
+
+test "the twentieth line ends the game, and the side with more squares wins" {
+  expect status(open_game(pacing(20))) == "It’s a draw, at 4 each."
+  expect status(open_game(pacing(19) + ["gold 2 south"])) == "The goose wins, 6 to 4."
+
+  tab = open_game(pacing(18) + ["blue 3 north", "white 1 north"])
+  expect status(tab) == "You win, 7 to 4." and quill(tab) == "The record is sealed"
+  expect tab.count(css(".target, .grip")) == 0
+  tab.click("Play again")
+  expect written_orders(tab) == [] and scores(tab) == ["3", "3"]
+}
+
+test "a scribe with no pieces left fills the line with a blotted order" {
+  tab = open_game([
+    "gray 1 east", "gold 3 south", "blue 1 east", "gold 2 south", "plum 1 east", "gold 2 west",
+    "plum 3 north", "white 2 south",
+  ])
+  expect status(tab).starts_with("No order of yours is possible.")
+  tab.click("Write a hopeless order")
+  expect blotted_lines(tab) == ["9"] and not tab.is_visible("Write a hopeless order")
 }

@@ -51,3 +51,13 @@ pub fn place_of(tab: BrowserTab, piece: Str, within: Str = "#yard") -> (Int, Int
     style.replace("px", "").replace(";", "").words().list() else panic("no place in {style}")
   ((try x.to_int()) / 100, (try y.to_int()) / 100)
 }
+
+pub fn scores(tab: BrowserTab) -> List<Text> { tab.texts(css(".score strong")) }
+pub fn status(tab: BrowserTab) -> Text { tab.texts(css(".prompt p")).join("") }
+pub fn quill(tab: BrowserTab) -> Text { tab.texts(css(".inkstand p")).join("") }
+
+// Turns in which gray and white pace up and down, so that each side holds four squares.
+pub fn pacing(line_count: Int) -> List<Str> {
+  round = ["gray 1 north", "white 1 south", "gray 1 south", "white 1 north"]
+  List.filled_by(line_count, line => round[line % 4])
+}

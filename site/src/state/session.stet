@@ -19,6 +19,8 @@ pub fn play(turn: Turn) {
   @saved.change(it => it.add(turn, seen))
 }
 
+pub fn play_again() { @saved.set(Diary { ..@saved.value, turns: [] }) }
+
 task goose_plays {
   run while @is_gooses_turn
   restart on @saved.value

@@ -14,6 +14,7 @@ path, ellipse {
 .beak { fill: #f08a1c; stroke-width: 2 }
 .legs { fill: none; stroke: #b9550a; stroke-width: 4 }
 
+.feather { fill: #fffdf6 }
 .hay { fill: #e3c25e }
 .straw { fill: none; stroke: #9c7a22 }
 .trunk { fill: #84593a }

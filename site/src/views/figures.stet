@@ -67,3 +67,13 @@ pub view Pond() {
   <path class="reeds" d="M-66 76 q-1 -18 -6 -30 M-58 78 v-38 M-50 78 q1 -14 7 -26"/>
   <path class="rushes" d="M-58 44 v-11 M-72 47 l-3 -8"/>
 }
+
+pub view Quill(...svg) {
+  <svg viewBox="0 0 64 64" aria-hidden="true" ...>
+    <path
+      class="feather"
+      d="M60 4 C36 4 20 18 16 45 C25 44 31 42 36 38 L32 36 C42 35 48 31 52 24 L47 24 C55 20 59 12 60 4Z"
+    />
+    <path class="crease" d="M50 12 Q26 28 7 59"/>
+  </svg>
+}

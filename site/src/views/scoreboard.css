@@ -1,0 +1,27 @@
+.scoreboard { display: grid; grid-template-columns: 1fr minmax(0, 12rem) 1fr; gap: 0.4rem }
+p { margin: 0; line-height: 1 }
+
+.score { display: flex; align-items: center; gap: 0.4rem; color: var(--side-ink) }
+.score.goose { flex-direction: row-reverse; text-align: right }
+.score small { display: block; font-size: 0.9rem; font-variant-caps: small-caps }
+.score strong { font-size: 2.2rem }
+
+.portrait {
+  flex: none;
+  width: clamp(2.2rem, 9vw, 3.3rem);
+  padding: 0.2rem;
+  border-radius: 0.6rem;
+  background: var(--side-wash);
+}
+
+.inkstand { position: relative; display: grid; align-content: center; justify-items: center; gap: 0.45rem }
+.inkstand p { color: var(--side-ink); font-size: 0.92rem; white-space: nowrap }
+.drops { display: flex; gap: 0.15rem; margin-top: 0.5rem }
+.drops svg { width: 0.85rem; fill: #201a26; stroke: #201a26; transition: fill 0.6s }
+.drops .spent { fill: transparent; stroke: var(--faded-ink) }
+
+/* The quill lies on the side of whoever has it. */
+.quill { position: absolute; top: -0.3rem; left: 0; width: 2.3rem; scale: -1 1; transition: 0.8s ease-in-out }
+.inkstand.goose .quill { left: calc(100% - 2.3rem); scale: 1 }
+.dry .quill { opacity: 0.3 }
+.dry p { color: var(--faded-ink) }
