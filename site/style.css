@@ -21,6 +21,11 @@
   --scribe-wash: #9db9e6;
   --goose-ink: #9a4a06;
   --goose-wash: #f6b865;
+
+  --verge: #8fa763;
+  --soil: #b9c58a;
+  --grass: #dde2b2;
+  --tufts: #a3b371;
 }
 
 h2 {
@@ -29,6 +34,14 @@ h2 {
   font-size: 1.15rem;
   font-variant-caps: small-caps;
   letter-spacing: 0.06em;
+}
+
+button:not(.plain, .primary, .ghost, .danger, [aria-pressed="true"]) {
+  border: 1px solid #b99f6e;
+  color: var(--ink);
+  background: var(--parchment-light);
+
+  &:hover:enabled { background: #fff }
 }
 
 /* These classes give an element the colors of a side or of a piece. */

@@ -1,6 +1,6 @@
 import test_tabs { css, open_tab, wait }
 import ./pages {
-  blotted_lines, holdings, open_game, pacing, place_of, quill, scores, status, storage_key,
+  ambush, blotted_lines, holdings, open_game, pacing, place_of, quill, scores, status, storage_key,
   written_orders,
 }
 
@@ -35,16 +35,13 @@ test "a capture takes the piece off the yard, and is noted" {
   tab.click("Blue piece")
   tab.click(css(".target.capture"))
   expect place_of(tab, "gold") is none and place_of(tab, "blue") == (3, 3)
-  expect tab.texts(css("#record .note")) == ["captures gold"]
+  expect tab.texts(css("#record .note span")) == ["captures gold"]
 }
 
 test "a blotted order stays in the record, with its reason" {
-  tab = open_game([
-    "blue 2 north", "gold 1 south", "gray 1 north", "gold 3 south", "blue 3 north",
-    "2: gold 1 west",
-  ])
+  tab = open_game(ambush)
   expect blotted_lines(tab) == ["5"] and written_orders(tab)[4] == "Blue piece, three steps north."
-  expect tab.texts(css("#record .note")) == ["captures blue", "was captured"]
+  expect tab.texts(css("#record .note span")) == ["captures blue", "was captured"]
   expect holdings(tab) == [".ggg.g", "..g...", "..g...", "..g...", "s.s...", "s.s.s."]
 }
 

@@ -61,3 +61,9 @@ pub fn pacing(line_count: Int) -> List<Str> {
   round = ["gray 1 north", "white 1 south", "gray 1 south", "white 1 north"]
   List.filled_by(line_count, line => round[line % 4])
 }
+
+// The goose has rewritten line 2, so that line 4 captures blue and line 5 is blotted. The scribe
+// has the quill, and holds 5 squares to the goose's 7.
+pub const ambush: List<Str> = [
+  "blue 2 north", "gold 1 south", "gray 1 north", "gold 3 south", "blue 3 north", "2: gold 1 west",
+]

@@ -1,6 +1,7 @@
 // How the record and the page put things into words.
 import ./rules/board { Board, Fate }
 import ./rules/order { Order }
+import ./rules/revision { Revision }
 import ./rules/yard { Steps }
 
 table steps_text(steps: Steps) -> Str {
@@ -32,4 +33,19 @@ pub fn fate_text(fate: Fate) -> Text? {
 
 pub fn score_text(board: Board) -> Text {
   "you {board.score(:scribe)}, goose {board.score(:goose)}"
+}
+
+pub fn signed(number: Int) -> Text {
+  if number > 0 { "+{number}" } else if number < 0 { "−{-number}" } else { "0" }
+}
+
+// What a revision does to the lines below it, such as "2 lines blotted, 1 restored".
+pub fn fallout_text(revision: Revision) -> Text {
+  (blotted, returned) = (revision.count(:blotted), revision.count(:returned))
+  match (blotted, returned) {
+    (0, 0) => "nothing newly blotted"
+    (_, 0) => "{blotted.with_noun("line", "lines")} blotted"
+    (0, _) => "{returned.with_noun("line", "lines")} restored"
+    else => "{blotted.with_noun("line", "lines")} blotted, {returned} restored"
+  }
 }

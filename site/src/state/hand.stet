@@ -1,16 +1,27 @@
-// What the scribe is in the middle of doing: the piece in hand, and the order being pointed at.
+// What the scribe is in the middle of doing: the piece in hand, the order being pointed at, and any
+// revision that's being drafted.
 import ../rules/order { Order, Piece, all_orders }
+import ../rules/revision { Revision }
 import ./session
+
+pub data Draft { line: Size, order: Order? = none }
 
 var picked: Piece? = none
 var pointed: Order? = none
+var begun: Draft? = none
 
-// The orders that the scribe can give just now.
-pub live options: List<Order> = if session.is_scribes_turn {
-  all_orders(:scribe).filter(order => session.game.board().allows(order))
+pub live revisable_lines: List<Size> = List
+  .filled_by(session.game.history.size(), line => Size(line))
+  .filter(line => session.is_scribes_turn and session.game.may_revise(line))
+
+pub live draft: Draft? = if @begun is some(found) and @revisable_lines.has(found.line) {
+  found
 } else {
-  []
+  none
 }
+
+// The orders that the scribe can give just now, at the draft's line if there's one.
+pub live options: List<Order> = all_orders(:scribe).filter(order => is_option(order))
 
 // There's always a piece in hand, as long as any can move.
 pub live piece: Piece? = if @options.any(order => order.piece == @picked) {
@@ -19,16 +30,71 @@ pub live piece: Piece? = if @options.any(order => order.piece == @picked) {
   @options.first()?.piece
 }
 
+// The order that's being pointed at, or else the one that's been chosen for the draft.
 pub live aim: Order? = @options.first_where(order => order == @pointed and order.piece == @piece)
+  else @options.first_where(order => order == @draft?.order)
 
-pub fn pick(piece: Piece) { @picked = piece }
+pub live proposal: Revision? = if @draft is some(found) and @aim is some(order) {
+  Revision(session.game.history, found.line, order)
+} else {
+  none
+}
+
+// A draft is about one position, so it's dropped if another tab or a new game changes that.
+task drop_stale_draft {
+  restart on session.game
+
+  put_down_quill()
+}
+
+fn is_option(order: Order) -> Bool {
+  session.is_scribes_turn
+    and if @draft is some(found) {
+      session.game.allows(:revise(found.line, order))
+    } else {
+      session.game.board().allows(order)
+    }
+}
+
+pub fn pick(piece: Piece) {
+  @picked = piece
+  if edit @begun is some(found) and found.order?.piece != piece { found.order = none }
+}
+
 pub fn point_at(order: Order?) { @pointed = order }
 
-pub fn give(order: Order) {
+// A new order is written at once, but a revision waits to be confirmed.
+pub fn choose(order: Order) {
   @picked = order.piece
   @pointed = none
-  session.play(:write(order))
+  if @draft is some(found) {
+    @begun = Draft { line: found.line, order }
+  } else {
+    session.play(:write(order))
+  }
 }
 
 // With no possible order, the scribe still has to fill the line.
-pub fn give_hopeless_order() { give(Order { piece: :gray, steps: 1, direction: :north }) }
+pub fn give_hopeless_order() { choose(Order { piece: :gray, steps: 1, direction: :north }) }
+
+pub fn begin_draft(line: Size) {
+  @picked = session.game.history.orders.get(line)?.piece
+  @pointed = none
+  @begun = Draft { line }
+}
+
+pub fn take_up_quill() {
+  if @revisable_lines.first() is some(line) { begin_draft(line) }
+}
+
+pub fn put_down_quill() {
+  @pointed = none
+  @begun = none
+}
+
+pub fn confirm_draft() {
+  found = @draft else return
+  order = found.order else return
+  put_down_quill()
+  session.play(:revise(found.line, order))
+}

@@ -10,6 +10,7 @@ live saved = storage.slot("goose-history", Diary {}, from_text: diary.read)
 live story = @saved.value.story() else panic("only games by the rules are read or saved")
 
 pub live game = @story.game
+pub live revisions = @story.revisions
 pub live opponent = @saved.value.opponent
 pub live is_scribes_turn = @game.mover == :scribe and not @game.is_over()
 pub live is_gooses_turn = @game.mover == :goose and not @game.is_over()

@@ -2,18 +2,18 @@
 text { fill: var(--ink); font-size: 17px; font-weight: 700; text-anchor: middle }
 path { fill: none; stroke-linecap: round; stroke-linejoin: round }
 
-.verge { fill: #8fa763 }
-.soil { fill: #b9c58a }
+.verge { fill: var(--verge); transition: fill 0.4s }
+.soil { fill: var(--soil); transition: fill 0.4s }
 .rails { stroke: #84593a; stroke-width: 7 }
 .posts { stroke: #5d3b20; stroke-width: 16; stroke-dasharray: 0 1 }
 .compass circle { fill: var(--parchment-light); stroke: #5d3b20; stroke-width: 2.5 }
 .compass text { fill: var(--rubric) }
 
-.plot rect { fill: #dde2b2; transition: fill 0.4s }
+.plot rect { fill: var(--grass); transition: fill 0.4s }
 .plot:is(.scribe, .goose) rect { fill: var(--side-wash) }
 .script { stroke: var(--scribe-ink); stroke-width: 2.5; opacity: 0.35 }
 .prints { fill: var(--goose-ink); opacity: 0.28 }
-.tufts { stroke: #a3b371; stroke-width: 2.5 }
+.tufts { stroke: var(--tufts); stroke-width: 2.5 }
 
 .piece { transition: translate 0.4s ease-in-out }
 .tag { fill: var(--parchment-light); stroke: var(--ink); stroke-width: 1.5 }
@@ -21,3 +21,4 @@ path { fill: none; stroke-linecap: round; stroke-linejoin: round }
 .trail path { stroke: var(--side-ink); stroke-width: 7 }
 .trail .shaft { stroke-dasharray: 1 13 }
 .trail .balked { stroke: #201a26; stroke-width: 9 }
+.trail.struck path { stroke: var(--rubric); opacity: 0.55 }

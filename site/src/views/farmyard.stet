@@ -110,13 +110,17 @@ view Standing(piece: Piece, square: Square, has_tag: Bool) {
 }
 
 // The way that an order goes, from where its piece stands on `board`. One that's impossible is a
-// short stub with a cross.
-pub view Trail(board: Board, order: Order) {
+// cross.
+pub view Trail(board: Board, order: Order, is_struck: Bool = false) {
   from = board.place(order.piece) else return
   degrees = 90 * Int(order.direction)
   length = order.steps * cell - 34
 
-  <g class="trail {order.side().name}" transform="{at(from)} rotate({degrees})">
+  <g
+    class="trail {order.side().name}"
+    class.struck={is_struck}
+    transform="{at(from)} rotate({degrees})"
+  >
     if board.allows(order) {
       <path class="shaft" d="M0 0 V{-length}"/>
       <path d="M-12 {14 - length} L0 {-length} L12 {14 - length}"/>

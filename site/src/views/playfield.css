@@ -42,3 +42,23 @@ button {
 /* The number moves aside, so that the piece to be captured can be seen. */
 .target.capture { place-content: start end; box-shadow: 0 0 0 0.6cqw var(--rubric) }
 .target.capture span { translate: 25% -25% }
+
+.target.gain span { border-color: var(--returned); color: #fff; background: var(--returned) }
+.target.loss span { border-color: var(--rubric); color: var(--rubric) }
+.target[aria-pressed="true"] { box-shadow: 0 0 0 0.7cqw var(--ink), 0 0 2cqw 0.7cqw #fff }
+
+/* The grass of the past has gone to straw. */
+.past { --verge: #b79b64; --soil: #d5c08f; --grass: #efe2bb; --tufts: #c2aa74 }
+
+.date {
+  position: absolute;
+  top: -0.3rem;
+  left: 0.8rem;
+  margin: 0;
+  padding: 0.1rem 0.7rem;
+  border-radius: 3px;
+  color: var(--parchment-light);
+  background: var(--rubric);
+  font-size: max(0.75rem, 3.2cqw);
+  font-style: italic;
+}

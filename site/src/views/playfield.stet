@@ -1,36 +1,44 @@
 // The yard in play, with buttons laid over the pieces and the squares that they can reach.
 import ../rules/order { Order, Piece }
+import ../rules/revision { Revision }
 import ../rules/yard { Square }
 import ../state/hand
+import ../state/scene
 import ../state/session
 import ../words
 import ./farmyard { Farmyard, Trail }
 
 pub view Playfield() {
-  live history = session.game.history
-  live board = @history.board()
-
-  <div class="playfield">
-    <Farmyard board={@board} label="The yard: {words.score_text(@board)}">
-      if hand.aim is some(order) {
-        <Trail board={@board} order={order}/>
-      } else if @history.orders.last() is some(order) {
-        <Trail board={@history.board_after(@history.size() - 1)} order={order}/>
-      }
+  <div class="playfield" class.past={hand.draft is not none}>
+    <Farmyard board={scene.board} label="The yard: {words.score_text(scene.board)}">
+      <Trails/>
     </Farmyard>
     <div class="squares">
       for piece in Piece.all {
         if not hand.options.any(order => order.piece == piece) { continue }
-        square = @board.place(piece) else continue
+        square = scene.board.place(piece) else continue
         <Grip piece={piece} square={square}/>
       }
       for order in hand.options key (order.piece, order.direction, order.steps) {
         if order.piece != hand.piece { continue }
-        square = @board.square_along(order, order.steps) else continue
-        <Target order={order} square={square} is_capture={@board.fate(order) is :captures(_)}/>
+        square = scene.board.square_along(order, order.steps) else continue
+        <Target order={order} square={square}/>
       }
     </div>
+    if hand.draft is some(draft) { <p class="date">"The yard before line {draft.line + 1}"</p> }
   </div>
+}
+
+view Trails() {
+  live history = session.game.history
+
+  if hand.draft is some(draft) {
+    <Trail board={scene.board} order={@history.orders[draft.line]} is_struck={true}/>
+  } else if hand.aim is none and scene.lines_played > 0 {
+    last = scene.lines_played - 1
+    <Trail board={@history.board_after(last)} order={@history.orders[last]}/>
+  }
+  if hand.aim is some(order) { <Trail board={scene.board} order={order}/> }
 }
 
 view Grip(piece: Piece, square: Square) {
@@ -44,19 +52,28 @@ view Grip(piece: Piece, square: Square) {
   ></button>
 }
 
-view Target(order: Order, square: Square, is_capture: Bool) {
+// A square shows the steps that it takes to reach. In a draft, it shows what the whole replay would
+// do to the scribe's lead.
+view Target(order: Order, square: Square) {
+  live swing = hand.draft.map(draft => Revision(session.game.history, draft.line, order).swing())
+
   <button
     class="target plain"
-    class.capture={is_capture}
+    class.capture={scene.board.fate(order) is :captures(_)}
+    class.gain={(@swing else 0) > 0}
+    class.loss={(@swing else 0) < 0}
     style.grid-column={yard.column(square) + 1}
     style.grid-row={yard.row(square) + 1}
     aria-label={words.order_text(order)}
+    aria-pressed={hand.draft.map(draft => draft.order == order)}
     on.pointerenter={hand.point_at(order)}
     on.pointerleave={hand.point_at(none)}
     on.focus={hand.point_at(order)}
     on.blur={hand.point_at(none)}
-    on.click={hand.give(order)}
+    on.click={hand.choose(order)}
   >
-    <span>{order.steps}</span>
+    <span>
+      if @swing is some(change) { {words.signed(change)} } else { {order.steps} }
+    </span>
   </button>
 }

@@ -1,32 +1,90 @@
 // The words under the yard, which say what's happening and what the scribe can do about it.
+import icons { Icon }
 import ../rules/board { Board }
 import ../rules/game { Outcome }
-import ../state/hand
+import ../state/hand { Draft }
 import ../state/session
+import ../words
+import ./figures { Quill }
 
 pub view Prompt() {
-  <div class="prompt">
-    <p role="status">
-      if session.game.outcome() is some(outcome) {
-        <Verdict outcome={outcome} board={session.game.board()}/>
-      } else if session.is_gooses_turn {
-        <strong>"The goose is thinking…"</strong>
-      } else if session.game.is_stuck() {
-        <strong>"No order of yours is possible."</strong>
-        " You must still fill the line, with one that’s blotted from the start."
-      } else {
-        <strong>"Your turn."</strong>
-        " Pick one of your pieces, and then a numbered square."
-      }
-    </p>
+  <div class="prompt" tabindex="-1">
+    <p role="status"><Situation/></p>
     <div class="row">
       if session.game.is_over() {
         <button class="primary" on.click={session.play_again()}>"Play again"</button>
-      } else if session.is_scribes_turn and session.game.is_stuck() {
-        <button on.click={hand.give_hopeless_order()}>"Write a hopeless order"</button>
+      } else if hand.draft is some(draft) {
+        <DraftButtons draft={draft}/>
+      } else if session.is_scribes_turn {
+        <TurnButtons/>
       }
     </div>
   </div>
+}
+
+view Situation() {
+  if session.game.outcome() is some(outcome) {
+    <Verdict outcome={outcome} board={session.game.board()}/>
+  } else if session.is_gooses_turn {
+    <strong>"The goose is thinking…"</strong>
+  } else if hand.proposal is some(proposal) {
+    <strong>"{words.order_text(proposal.amended())}:"</strong>
+    " the record would end at {words.score_text(proposal.after.board())}, with {words.fallout_text(proposal)}."
+  } else if hand.draft is some(draft) {
+    <strong>"Rewriting line {draft.line + 1}."</strong>
+    if hand.options.is_empty() {
+      " No other order was possible then."
+    } else {
+      " Each square shows how your lead would change, once every later line has been replayed."
+    }
+  } else if session.game.is_stuck() {
+    <strong>"No order of yours is possible."</strong>
+    " Any that you write now is blotted from the start."
+  } else {
+    <strong>"Your turn."</strong>
+    " Pick one of your pieces, and then a numbered square."
+    if not hand.revisable_lines.is_empty() { " Or rewrite a line of your own." }
+  }
+}
+
+view TurnButtons() {
+  if not hand.revisable_lines.is_empty() {
+    <button class="primary" on.click={hand.take_up_quill()}>
+      <Quill class="quill"/>"Take up the quill"
+    </button>
+  }
+  if session.game.is_stuck() {
+    <button on.click={hand.give_hopeless_order()}>"Write a hopeless order"</button>
+  }
+}
+
+view DraftButtons(draft: Draft) {
+  <StepButton
+    label="Earlier line"
+    icon={icons.chevron_up}
+    line={hand.revisable_lines.last_where(line => line < draft.line)}
+  />
+  <StepButton
+    label="Later line"
+    icon={icons.chevron_down}
+    line={hand.revisable_lines.first_where(line => line > draft.line)}
+  />
+  <button class="primary" disabled={draft.order is none} on.click={hand.confirm_draft()}>
+    "Rewrite history"
+  </button>
+  <button on.click={hand.put_down_quill()}>"Cancel"</button>
+}
+
+view StepButton(label: Str, icon: icons.Drawing, line: Size?) {
+  <button
+    class="icon"
+    aria-label={label}
+    title={label}
+    disabled={line is none}
+    on.click={if line is some(next) { hand.begin_draft(next) }}
+  >
+    <Icon name={icon}/>
+  </button>
 }
 
 view Verdict(outcome: Outcome, board: Board) {

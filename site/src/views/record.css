@@ -19,7 +19,7 @@ li {
 .portrait { flex: none; width: 1.5rem; height: 1.5rem }
 .wording { position: relative; display: grid; flex: none }
 .order { color: var(--side-ink); font-style: italic; white-space: nowrap }
-.note { margin-left: auto; color: var(--rubric); font-size: 0.8rem; text-align: right }
+.note { display: grid; margin-left: auto; color: var(--rubric); font-size: 0.8rem; text-align: right }
 
 .entry .order { animation: write 0.5s linear }
 .blank .line-number { color: var(--faded-ink) }
@@ -39,6 +39,17 @@ li {
   fill: #201a26;
   animation: splash 0.35s cubic-bezier(0.2, 1.8, 0.5, 1);
 }
+
+del { color: var(--faded-ink); font-size: 0.75rem; line-height: 1; text-decoration-color: var(--rubric) }
+.returned { background: #2d6a2f18 }
+.returned b { color: var(--returned) }
+.current, li:has(button:hover) { background: #e9c15f66 }
+
+/* The whole line is the button, though only its quill shows. */
+button { flex: none; width: 1.3rem; min-height: 0; padding: 0; background: none; cursor: pointer }
+button::after { content: ""; position: absolute; inset: 0 }
+button:active { translate: none; scale: none; transform: none }
+.quill { display: block; width: 1.3rem; height: 1.3rem }
 
 @keyframes write { from { clip-path: inset(0 100% 0 0) } to { clip-path: inset(0) } }
 @keyframes splash { from { scale: 0 } }

@@ -3,45 +3,72 @@ import ../rules/board { Fate }
 import ../rules/game { record_lines }
 import ../rules/order { Order }
 import ../state/hand
+import ../state/scene
 import ../state/session
 import ../words
-import ./figures { Portrait }
+import ./figures { Portrait, Quill }
 
 pub view Record() {
-  live history = session.game.history
-
   <header>
     <h2>"The Record"</h2>
     <small>"{session.game.lines_left().with_noun("line", "lines")} left"</small>
   </header>
   <ol>
     for line in 0..record_lines {
-      if @history.orders.get(line) is some(order) {
-        <Entry line={line} order={order} fate={@history.fate(line)}/>
+      if scene.record.orders.get(line) is some(order) {
+        <Entry line={line} order={order} fate={scene.record.fate(line)}/>
       } else {
-        <BlankLine line={line} is_next={line == @history.size()}/>
+        <BlankLine line={line} is_next={line == scene.record.size()}/>
       }
     }
   </ol>
 }
 
 view Entry(line: Size, order: Order, fate: Fate) {
-  <li class="entry {order.side().name}" class.blotted={fate.is_blotted()}>
+  live has_returned = scene.marked?.change_at(line) == :returned
+  live is_drafted = hand.draft?.line == line
+
+  <li
+    class="entry {order.side().name}"
+    class.blotted={fate.is_blotted()}
+    class.returned={@has_returned}
+    class.current={@is_drafted}
+  >
     <span class="line-number">{line + 1}</span>
     <Portrait piece={order.piece} class="portrait"/>
     <span class="wording">
+      if struck_from(line) is some(struck) { <del>"{words.order_text(struck)}."</del> }
       <span class="order">"{words.order_text(order)}."</span>
       if fate.is_blotted() { <Blot line={line}/> }
     </span>
-    if words.fate_text(fate) is some(note) { <small class="note">{note}</small> }
+    <small class="note">
+      if @has_returned { <b>"restored"</b> }
+      if words.fate_text(fate) is some(note) { <span>{note}</span> }
+    </small>
+    if hand.revisable_lines.has(line) {
+      <button
+        class="plain"
+        aria-label="Revise line {line + 1}"
+        aria-pressed={@is_drafted}
+        on.click={hand.begin_draft(line)}
+      >
+        <Quill class="quill"/>
+      </button>
+    }
   </li>
+}
+
+// What a line said before it was last rewritten.
+fn struck_from(line: Size) -> Order? {
+  if hand.proposal is some(proposal) and proposal.line == line { return proposal.struck() }
+  session.revisions.last_where(revision => revision.line == line)?.struck()
 }
 
 // The next line shows the order that the scribe is pointing at, faintly.
 view BlankLine(line: Size, is_next: Bool) {
   <li class="blank scribe" class.next={is_next} aria-hidden="true">
     <span class="line-number">{line + 1}</span>
-    if is_next and hand.aim is some(order) {
+    if is_next and hand.draft is none and hand.aim is some(order) {
       <Portrait piece={order.piece} class="portrait"/>
       <span class="order">"{words.order_text(order)}…"</span>
     }

@@ -1,16 +1,15 @@
 // The squares that each side holds, with the quill and the ink between them.
 import ../rules/game { Game, max_revisions }
 import ../rules/order { Piece }
+import ../state/scene
 import ../state/session
 import ./figures { Portrait, Quill }
 
 pub view Scoreboard() {
-  live board = session.game.board()
-
   <div class="scoreboard">
-    <Score piece={:gray} name="You" squares={@board.score(:scribe)}/>
+    <Score piece={:gray} name="You" squares={scene.board.score(:scribe)}/>
     <Inkstand game={session.game}/>
-    <Score piece={:white} name="Goose" squares={@board.score(:goose)}/>
+    <Score piece={:white} name="Goose" squares={scene.board.score(:goose)}/>
   </div>
 }
 

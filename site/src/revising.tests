@@ -1,0 +1,92 @@
+import test_tabs { css, wait }
+import ./pages {
+  ambush, blotted_lines, holdings, open_game, pacing, place_of, quill, scores, status,
+  written_orders,
+}
+
+with test_tabs
+
+test "the quill is offered only for the scribe's own lines, while the scribe has it" {
+  tab = open_game(ambush)
+  expect tab.texts(css("#record li:has(button) .line-number")) == ["1", "3", "5"]
+  expect tab.is_visible("Take up the quill")
+
+  without = open_game(pacing(4))
+  expect without.count(css("#record button")) == 0 and not without.is_visible("Take up the quill")
+}
+
+test "a draft winds the yard back, and prices each square by the whole replay" {
+  tab = open_game(ambush)
+  tab.click("Revise line 3")
+  expect tab.is_visible("The yard before line 3") and place_of(tab, "blue") == (2, 3)
+  expect holdings(tab) == [".ggg.g", "......", "......", "..s...", "..s...", "s.s.s."]
+
+  // The line already says one step north, which isn't offered. Gray can go two or three north,
+  // or up to three east now that blue has left.
+  expect tab.texts(css(".target")) == ["+1", "+2", "0", "0", "+1"]
+  expect tab.is_disabled("Rewrite history")
+}
+
+test "a blotted order returns when a revision makes it possible again" {
+  tab = open_game(ambush)
+  tab.click("Take up the quill")
+  tab.click("Blue piece, one step east")
+  expect status(tab)
+    == "Blue piece, one step east: the record would end at you 8, goose 7, with 1 line restored."
+  expect blotted_lines(tab) == [] and quill(tab) == "Your quill, 3 turns left"
+
+  tab.click("Rewrite history")
+  expect written_orders(tab)[0] == "Blue piece, one step east."
+  expect tab.texts(css("#record del"))
+    == ["Blue piece, two steps north.", "Gold piece, one step south."]
+  expect tab.texts(css("#record .returned .line-number")) == ["5"]
+  expect holdings(tab) == [".ggg.g", "..g...", "..gs..", "..gs..", "s..s..", "s.sss."]
+  expect scores(tab) == ["8", "7"] and quill(tab) == "Goose’s quill, 3 turns left"
+  expect tab.is_visible("15 lines left")
+}
+
+test "a draft that's canceled leaves everything as it was" {
+  tab = open_game(ambush)
+  before = (written_orders(tab), blotted_lines(tab), holdings(tab), quill(tab))
+  tab.click("Take up the quill")
+  tab.click("Blue piece, one step east")
+  tab.click("Cancel")
+  wait(5s)
+  expect (written_orders(tab), blotted_lines(tab), holdings(tab), quill(tab)) == before
+}
+
+test "pointing at another square previews it, and doesn't change the choice" {
+  tab = open_game(ambush)
+  tab.click("Take up the quill")
+  tab.click("Blue piece, one step east")
+  tab.hover("Blue piece, one step west")
+  expect written_orders(tab)[0] == "Blue piece, one step west."
+  tab.click("Rewrite history")
+  expect written_orders(tab)[0] == "Blue piece, one step east."
+}
+
+test "moving to another line or piece forgets the order that was chosen" {
+  tab = open_game(ambush)
+  tab.click("Take up the quill")
+  expect tab.is_disabled("Earlier line")
+  tab.click("Blue piece, one step east")
+  tab.click("Plum piece")
+  expect tab.is_disabled("Rewrite history")
+
+  tab.click("Plum piece, one step east")
+  tab.click("Later line")
+  expect tab.is_visible("The yard before line 3") and tab.is_disabled("Rewrite history")
+  tab.click("Later line")
+  expect tab.is_visible("The yard before line 5") and tab.is_disabled("Later line")
+  tab.click("Earlier line")
+  expect tab.is_visible("The yard before line 3")
+}
+
+test "a draft is dropped when another tab takes the turn" {
+  (first, second) = (open_game(ambush), open_game(ambush))
+  first.click("Take up the quill")
+  first.click("Blue piece, one step east")
+  second.click("Gray piece, one step north")
+  wait(2s)
+  expect status(first).starts_with("Your turn.") and written_orders(first) == written_orders(second)
+}
