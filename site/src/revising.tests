@@ -1,6 +1,6 @@
-import test_tabs { css, wait }
+import test_tabs { becomes_true, css, wait }
 import ./pages {
-  ambush, blotted_lines, holdings, open_game, pacing, place_of, quill, scores, status,
+  ambush, blotted_lines, holdings, open_game, pacing, place_of, quill, scores, status, storage_key,
   written_orders,
 }
 
@@ -36,6 +36,7 @@ test "a blotted order returns when a revision makes it possible again" {
   expect blotted_lines(tab) == [] and quill(tab) == "Your quill, 3 turns left"
 
   tab.click("Rewrite history")
+  tab.click("Skip the replay")
   expect written_orders(tab)[0] == "Blue piece, one step east."
   expect tab.texts(css("#record del"))
     == ["Blue piece, two steps north.", "Gold piece, one step south."]
@@ -89,4 +90,43 @@ test "a draft is dropped when another tab takes the turn" {
   second.click("Gray piece, one step north")
   wait(2s)
   expect status(first).starts_with("Your turn.") and written_orders(first) == written_orders(second)
+}
+
+// The goose has nothing to capture now, but would have had if line 2 had gone west.
+const before_ambush: List<Str> = [
+  "blue 2 north", "gold 1 south", "plum 1 east", "gold 3 south", "blue 3 north",
+]
+
+test "the goose's revision is replayed a line at a time, and the blot lands when its line comes" {
+  tab = open_game(before_ambush)
+  expect becomes_true(2s, () => status(tab).starts_with("The goose rewrites line 2!"))
+  expect tab.is_visible("Back to line 2") and scores(tab) == ["5", "3"]
+  expect tab.count(css(".target, .grip, #record button")) == 0
+
+  expect becomes_true(3s, () => tab.is_visible("Replaying line 4"))
+  expect scores(tab) == ["5", "7"] and blotted_lines(tab) == []
+  expect becomes_true(1s, () => tab.is_visible("Replaying line 5"))
+  expect blotted_lines(tab) == ["5"]
+
+  wait(1s)
+  expect status(tab).starts_with("Your turn.") and quill(tab) == "Your quill, 3 turns left"
+  expect holdings(tab) == [".ggg.g", "..g...", "..g...", "..g...", "..s...", "s.s.ss"]
+}
+
+test "a revision that's interrupted by a reload has still been made" {
+  tab = open_game(ambush)
+  tab.click("Take up the quill")
+  tab.click("Blue piece, one step east")
+  tab.click("Rewrite history")
+  wait(2s)
+  tab.reload()
+  expect scores(tab) == ["8", "7"] and status(tab) == "The goose is thinking…"
+}
+
+test "a replay stops when another tab starts a new game" {
+  tab = open_game(before_ambush)
+  expect becomes_true(4s, () => tab.is_visible("Replaying line 3"))
+  tab.store(:local, storage_key, "\{}")
+  wait(2s)
+  expect written_orders(tab) == [] and status(tab).starts_with("Your turn.")
 }

@@ -26,10 +26,12 @@ pub fn Diary.story(self) -> Story? {
   Story { game, revisions }
 }
 
-// Adds a turn that was chosen with `seen` in view. It's dropped if it isn't allowed, or if the game
-// has moved on since, as it can in another tab.
-pub fn Diary.add(edit self, turn: Turn, seen: Diary) {
-  if self == seen and @story() is some(story) and story.game.allows(turn) { @turns.push(turn) }
+// Adds a turn that was chosen with `seen` in view. Returns false if it isn't allowed, or if the
+// game has moved on since, as it can in another tab.
+pub fn Diary.add(edit self, turn: Turn, seen: Diary) -> Bool {
+  is_allowed = self == seen and @story() is some(story) and story.game.allows(turn)
+  if is_allowed { @turns.push(turn) }
+  is_allowed
 }
 
 // Saved text may have been edited by hand, so it's only trusted if it's a game by the rules.

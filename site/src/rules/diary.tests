@@ -23,8 +23,8 @@ test "a diary that breaks the rules can't be read" {
 
 test "a turn is dropped if it's illegal, or was chosen for a game that has moved on" {
   var diary = Diary {}
-  diary.add(turn("gray 1 west"), Diary {})
-  diary.add(turn("gray 1 north"), Diary {})
-  diary.add(turn("gold 1 south"), Diary {})
+  expect not diary.add(turn("gray 1 west"), Diary {})
+  expect diary.add(turn("gray 1 north"), Diary {})
+  expect not diary.add(turn("gold 1 south"), Diary {})
   expect diary == diary_of(["gray 1 north"])
 }

@@ -1,12 +1,14 @@
 // The moment of history that the page is showing.
-import ../rules/board { Board }
+import ../rules/board { Board, Fate }
 import ../rules/history { History }
 import ../rules/revision { Revision }
 import ./hand
 import ./session
 
-// The yard shows the present, unless it has been wound back to a line that's being redrafted.
-pub live lines_played: Size = hand.draft?.line else session.game.history.size()
+// The yard shows the present, unless it has been wound back for a draft or a replay.
+pub live lines_played: Size =
+  hand.draft?.line else session.replayed else session.game.history.size()
+
 pub live board: Board = session.game.history.board_after(@lines_played)
 
 // The record shows what a draft would make of it, and marks what the latest revision changed.
@@ -16,4 +18,15 @@ pub live marked: Revision? = if hand.draft is none {
   session.revisions.last()
 } else {
   hand.proposal
+}
+
+// Until a replay reaches a line, that line keeps the fate that it had in the old history.
+pub fn is_pending(line: Size) -> Bool { session.replayed is some(count) and line >= count }
+
+pub fn fate(line: Size) -> Fate {
+  if is_pending(line) and @marked is some(revision) and line != revision.line {
+    return revision.before.fate(line)
+  }
+
+  @record.fate(line)
 }

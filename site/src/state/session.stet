@@ -5,22 +5,50 @@ import ../rules/diary { Diary }
 import ../rules/game { Turn }
 
 const goose_pause = 900ms
+const rewind_pause = 1300ms
+const line_pause = 550ms
 
-live saved = storage.slot("goose-history", Diary {}, from_text: diary.read)
+live saved =
+  storage.slot("goose-history", Diary {}, from_text: diary.read, on.outside_change: skip_replay())
+
 live story = @saved.value.story() else panic("only games by the rules are read or saved")
 
 pub live game = @story.game
 pub live revisions = @story.revisions
 pub live opponent = @saved.value.opponent
-pub live is_scribes_turn = @game.mover == :scribe and not @game.is_over()
-pub live is_gooses_turn = @game.mover == :goose and not @game.is_over()
+
+// While a revision is being played out on the yard, this is how many lines have been replayed.
+pub var replayed: Size? = none
+
+live is_waiting_for_turn = @replayed is none and not @game.is_over()
+pub live is_scribes_turn = @is_waiting_for_turn and @game.mover == :scribe
+pub live is_gooses_turn = @is_waiting_for_turn and @game.mover == :goose
 
 pub fn play(turn: Turn) {
   seen = @saved.value
-  @saved.change(it => it.add(turn, seen))
+  was_added = @saved.change(it => it.add(turn, seen))
+  if was_added and turn is :revise(line, _) { replay_from(line) }
 }
 
 pub fn play_again() { @saved.set(Diary { ..@saved.value, turns: [] }) }
+
+action replay_from(line: Size) {
+  restart if running
+
+  @replayed = line
+  await sleep(rewind_pause)
+  for count in line + 1..=@game.history.size() {
+    @replayed = count
+    await sleep(line_pause)
+  }
+
+  @replayed = none
+}
+
+pub fn skip_replay() {
+  replay_from.stop()
+  @replayed = none
+}
 
 task goose_plays {
   run while @is_gooses_turn

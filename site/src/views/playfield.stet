@@ -9,7 +9,7 @@ import ../words
 import ./farmyard { Farmyard, Trail }
 
 pub view Playfield() {
-  <div class="playfield" class.past={hand.draft is not none}>
+  <div class="playfield" class.past={hand.draft is not none or session.replayed is not none}>
     <Farmyard board={scene.board} label="The yard: {words.score_text(scene.board)}">
       <Trails/>
     </Farmyard>
@@ -25,7 +25,17 @@ pub view Playfield() {
         <Target order={order} square={square}/>
       }
     </div>
-    if hand.draft is some(draft) { <p class="date">"The yard before line {draft.line + 1}"</p> }
+    if hand.draft is some(draft) {
+      <p class="date">"The yard before line {draft.line + 1}"</p>
+    } else if session.replayed is some(count) {
+      <p class="date">
+        if count == scene.marked?.line {
+          "Back to line {count + 1}"
+        } else {
+          "Replaying line {count}"
+        }
+      </p>
+    }
   </div>
 }
 
@@ -34,6 +44,9 @@ view Trails() {
 
   if hand.draft is some(draft) {
     <Trail board={scene.board} order={@history.orders[draft.line]} is_struck={true}/>
+  } else if scene.marked is some(revision) and session.replayed == revision.line {
+    <Trail board={scene.board} order={revision.struck()} is_struck={true}/>
+    <Trail board={scene.board} order={revision.amended()}/>
   } else if hand.aim is none and scene.lines_played > 0 {
     last = scene.lines_played - 1
     <Trail board={@history.board_after(last)} order={@history.orders[last]}/>

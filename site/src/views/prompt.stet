@@ -13,6 +13,8 @@ pub view Prompt() {
     <div class="row">
       if session.game.is_over() {
         <button class="primary" on.click={session.play_again()}>"Play again"</button>
+      } else if session.replayed is not none {
+        <button on.click={session.skip_replay()}>"Skip the replay"</button>
       } else if hand.draft is some(draft) {
         <DraftButtons draft={draft}/>
       } else if session.is_scribes_turn {
@@ -25,6 +27,10 @@ pub view Prompt() {
 view Situation() {
   if session.game.outcome() is some(outcome) {
     <Verdict outcome={outcome} board={session.game.board()}/>
+  } else if session.replayed is not none and session.revisions.last() is some(revision) {
+    author = if revision.author() == :goose { "The goose rewrites" } else { "You rewrite" }
+    <strong>"{author} line {revision.line + 1}!"</strong>
+    " It now reads “{words.order_text(revision.amended())}”, and all that follows must happen again."
   } else if session.is_gooses_turn {
     <strong>"The goose is thinking…"</strong>
   } else if hand.proposal is some(proposal) {

@@ -41,6 +41,7 @@ li {
 }
 
 del { color: var(--faded-ink); font-size: 0.75rem; line-height: 1; text-decoration-color: var(--rubric) }
+.pending { opacity: 0.45 }
 .returned { background: #2d6a2f18 }
 .returned b { color: var(--returned) }
 .current, li:has(button:hover) { background: #e9c15f66 }

@@ -16,7 +16,7 @@ pub view Record() {
   <ol>
     for line in 0..record_lines {
       if scene.record.orders.get(line) is some(order) {
-        <Entry line={line} order={order} fate={scene.record.fate(line)}/>
+        <Entry line={line} order={order} fate={scene.fate(line)}/>
       } else {
         <BlankLine line={line} is_next={line == scene.record.size()}/>
       }
@@ -25,14 +25,15 @@ pub view Record() {
 }
 
 view Entry(line: Size, order: Order, fate: Fate) {
-  live has_returned = scene.marked?.change_at(line) == :returned
+  live has_returned = scene.marked?.change_at(line) == :returned and not scene.is_pending(line)
   live is_drafted = hand.draft?.line == line
 
   <li
     class="entry {order.side().name}"
     class.blotted={fate.is_blotted()}
     class.returned={@has_returned}
-    class.current={@is_drafted}
+    class.current={@is_drafted or session.replayed == line + 1}
+    class.pending={scene.is_pending(line) and line != scene.marked?.line}
   >
     <span class="line-number">{line + 1}</span>
     <Portrait piece={order.piece} class="portrait"/>
