@@ -54,6 +54,9 @@ button:not(.plain, .primary, .ghost, .danger, [aria-pressed="true"]) {
 .gold { --coat: #f5cf35 }
 .red { --coat: #c8432b }
 
+/* The grass of the past has gone to straw. */
+.past, #old { --verge: #b79b64; --soil: #d5c08f; --grass: #efe2bb; --tufts: #c2aa74 }
+
 @media (prefers-reduced-motion: reduce) {
   *, ::before, ::after { animation: none !important; transition: none !important }
 }

@@ -1,3 +1,5 @@
+import ./state/comparison
+import ./views/histories { Histories }
 import ./views/playfield { Playfield }
 import ./views/prompt { Prompt }
 import ./views/record { Record }
@@ -15,6 +17,9 @@ view Page() {
         <Prompt/>
       </section>
       <section id="record" aria-label="The record"><Record/></section>
+      <section id="margin" aria-label="The margin">
+        if comparison.revision is some(revision) { <Histories revision={revision}/> }
+      </section>
     </main>
   </div>
 }

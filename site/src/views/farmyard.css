@@ -22,3 +22,4 @@ path { fill: none; stroke-linecap: round; stroke-linejoin: round }
 .trail .shaft { stroke-dasharray: 1 13 }
 .trail .balked { stroke: #201a26; stroke-width: 9 }
 .trail.struck path { stroke: var(--rubric); opacity: 0.55 }
+.outline { fill: none; stroke: var(--rubric); stroke-width: 6 }

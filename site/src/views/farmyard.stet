@@ -129,3 +129,7 @@ pub view Trail(board: Board, order: Order, is_struck: Bool = false) {
     }
   </g>
 }
+
+pub view Outline(square: Square) {
+  <rect class="outline" transform={at(square)} x="-45" y="-45" width="90" height="90" rx="8"/>
+}

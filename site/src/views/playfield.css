@@ -47,9 +47,6 @@ button {
 .target.loss span { border-color: var(--rubric); color: var(--rubric) }
 .target[aria-pressed="true"] { box-shadow: 0 0 0 0.7cqw var(--ink), 0 0 2cqw 0.7cqw #fff }
 
-/* The grass of the past has gone to straw. */
-.past { --verge: #b79b64; --soil: #d5c08f; --grass: #efe2bb; --tufts: #c2aa74 }
-
 .date {
   position: absolute;
   top: -0.3rem;

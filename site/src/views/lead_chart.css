@@ -1,0 +1,11 @@
+.chart { display: block; width: 100%; border-radius: 5px }
+rect { fill: var(--side-wash); opacity: 0.35 }
+text { fill: var(--side-ink); font-size: 12px; font-style: italic }
+.cursor { stroke: var(--faded-ink); opacity: 0.5 }
+
+polyline, circle { fill: none; stroke-width: 2; stroke-linejoin: round }
+.old { stroke: var(--faded-ink) }
+.new { stroke: var(--rubric) }
+polyline.old { stroke-dasharray: 4 3 }
+circle.old { fill: var(--parchment-light) }
+circle.new { fill: var(--rubric) }
