@@ -30,3 +30,4 @@ main {
 
 section { display: flex; flex-direction: column }
 #yard { gap: 0.6rem }
+.voice { min-height: 10rem; margin-bottom: 0.6rem; border-bottom: 3px double var(--ruling) }

@@ -1,4 +1,5 @@
 import ./state/comparison
+import ./views/heckler { Heckler }
 import ./views/histories { Histories }
 import ./views/playfield { Playfield }
 import ./views/prompt { Prompt }
@@ -18,6 +19,7 @@ view Page() {
       </section>
       <section id="record" aria-label="The record"><Record/></section>
       <section id="margin" aria-label="The margin">
+        <div class="voice"><Heckler/></div>
         if comparison.revision is some(revision) { <Histories revision={revision}/> }
       </section>
     </main>

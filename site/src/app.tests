@@ -115,3 +115,15 @@ test "a scribe with no pieces left fills the line with a blotted order" {
   tab.click("Write a hopeless order")
   expect blotted_lines(tab) == ["9"] and not tab.is_visible("Write a hopeless order")
 }
+
+test "the goose says how many orders and revisions it weighed" {
+  // Red, gold and white have 3, 5 and 4 orders at the start.
+  tab = open_game(pacing(1))
+  wait(1s)
+  expect tab.texts(css(".effort")) == ["The Gosling last weighed 12 orders."]
+
+  // It's the same position again, and lines 2 and 4 could each have been any other order.
+  later = open_game(pacing(5))
+  wait(1s)
+  expect later.texts(css(".effort")) == ["The Gosling last weighed 12 orders and 26 revisions."]
+}

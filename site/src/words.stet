@@ -2,6 +2,7 @@
 import ./rules/board { Board, Fate }
 import ./rules/order { Order }
 import ./rules/revision { Revision }
+import ./rules/search { Survey }
 import ./rules/yard { Steps }
 
 table steps_text(steps: Steps) -> Str {
@@ -48,4 +49,11 @@ pub fn fallout_text(revision: Revision) -> Text {
     (0, _) => "{returned.with_noun("line", "lines")} restored"
     else => "{blotted.with_noun("line", "lines")} blotted, {returned} restored"
   }
+}
+
+// How much a search covered, such as "14 orders and 87 revisions".
+pub fn effort_text(survey: Survey) -> Text {
+  orders = survey.order_count.with_noun("order", "orders")
+  if survey.revision_count == 0 { return orders }
+  "{orders} and {survey.revision_count.with_noun("revision", "revisions")}"
 }

@@ -3,19 +3,28 @@ import storage
 import worker
 import ../rules/diary { Diary }
 import ../rules/game { Turn }
+import ../rules/search { Survey }
 
 const goose_pause = 900ms
 const rewind_pause = 1300ms
 const line_pause = 550ms
 
-live saved =
-  storage.slot("goose-history", Diary {}, from_text: diary.read, on.outside_change: skip_replay())
+live saved = storage.slot(
+  "goose-history",
+  Diary {},
+  from_text: diary.read,
+  on.outside_change: forget_last_turn(),
+)
 
 live story = @saved.value.story() else panic("only games by the rules are read or saved")
 
 pub live game = @story.game
 pub live revisions = @story.revisions
 pub live opponent = @saved.value.opponent
+pub live turns = @saved.value.turns
+
+// What the goose searched through for its latest turn.
+pub var goose_survey: Survey? = none
 
 // While a revision is being played out on the yard, this is how many lines have been replayed.
 pub var replayed: Size? = none
@@ -30,7 +39,15 @@ pub fn play(turn: Turn) {
   if was_added and turn is :revise(line, _) { replay_from(line) }
 }
 
-pub fn play_again() { @saved.set(Diary { ..@saved.value, turns: [] }) }
+pub fn play_again() {
+  forget_last_turn()
+  @saved.set(Diary { ..@saved.value, turns: [] })
+}
+
+fn forget_last_turn() {
+  skip_replay()
+  @goose_survey = none
+}
 
 action replay_from(line: Size) {
   restart if running
@@ -59,5 +76,7 @@ task goose_plays {
 
   // If a worker can't be started, the goose thinks on the page's own thread.
   decision = await worker.run(() => bird.decide(position, seed)) else bird.decide(position, seed)
-  if decision is some(made) { play(made.turn) }
+  made = decision else return
+  @goose_survey = made.survey
+  play(made.turn)
 }
