@@ -44,6 +44,10 @@ button:not(.plain, .primary, .ghost, .danger, [aria-pressed="true"]) {
   &:hover:enabled { background: #fff }
 }
 
+dialog { color: var(--ink); background: var(--parchment) }
+dialog h2 { margin-bottom: 0.6rem; font-size: 1.35rem }
+dialog h3 { margin-bottom: 0; font-size: 1rem }
+
 /* These classes give an element the colors of a side or of a piece. */
 .scribe { --side-ink: var(--scribe-ink); --side-wash: var(--scribe-wash) }
 .goose { --side-ink: var(--goose-ink); --side-wash: var(--goose-wash) }

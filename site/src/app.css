@@ -17,6 +17,9 @@ header {
 h1 { margin: 0; color: var(--parchment); font-size: clamp(1.2rem, 4.6vw, 1.8rem); font-weight: 400 }
 h1 del { color: #b39c7c; text-decoration: line-through 2px #e0654d }
 h1 ins { color: var(--gilt); background: none; font-style: italic; text-decoration: none }
+header .row { --gap: 0.25rem }
+header button { color: var(--parchment) }
+header button:hover { color: #fff; background: #ffffff22 }
 
 main {
   display: grid;

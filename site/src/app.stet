@@ -1,15 +1,29 @@
 import ./state/comparison
+import ./state/owl
+import ./views/counsel { Counsel }
 import ./views/heckler { Heckler }
 import ./views/histories { Histories }
+import ./views/new_game { NewGameDialog }
 import ./views/playfield { Playfield }
+import ./views/primer { Primer, RulesDialog }
 import ./views/prompt { Prompt }
 import ./views/record { Record }
 import ./views/scoreboard { Scoreboard }
 
+type Dialog = rules | new_game
+
+var open: Dialog? = none
+
 view Page() {
   <div class="desk light">
     <header>
-      <h1>"The Goose " <del>"Respects"</del> " " <ins>"Revises"</ins> " History"</h1>
+      <h1>
+        "The Goose " <del aria-hidden="true">"Respects"</del> " " <ins>"Revises"</ins> " History"
+      </h1>
+      <div class="row">
+        <button class="ghost" on.click={@open = :rules}>"Rules"</button>
+        <button class="ghost" on.click={@open = :new_game}>"New game"</button>
+      </div>
     </header>
     <main>
       <section id="yard" aria-label="The yard">
@@ -18,10 +32,19 @@ view Page() {
         <Prompt/>
       </section>
       <section id="record" aria-label="The record"><Record/></section>
-      <section id="margin" aria-label="The margin">
-        <div class="voice"><Heckler/></div>
-        if comparison.revision is some(revision) { <Histories revision={revision}/> }
-      </section>
+      <section id="margin" aria-label="The margin"><Margin/></section>
     </main>
+    match @open {
+      some(:rules) => <RulesDialog on.close={@open = none}></RulesDialog>
+      some(:new_game) => <NewGameDialog on.close={@open = none}/>
+      none => {}
+    }
   </div>
+}
+
+view Margin() {
+  <div class="voice">
+    if owl.counsel is some(survey) { <Counsel survey={survey}/> } else { <Heckler/> }
+  </div>
+  if comparison.revision is some(revision) { <Histories revision={revision}/> } else { <Primer/> }
 }

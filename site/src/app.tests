@@ -1,7 +1,7 @@
 import test_tabs { css, open_tab, wait }
 import ./pages {
-  ambush, blotted_lines, holdings, open_game, pacing, place_of, quill, scores, status, storage_key,
-  written_orders,
+  ambush, before_ambush, blotted_lines, holdings, open_game, pacing, place_of, quill, scores,
+  status, storage_key, written_orders,
 }
 
 with test_tabs
@@ -126,4 +126,41 @@ test "the goose says how many orders and revisions it weighed" {
   later = open_game(pacing(5))
   wait(1s)
   expect later.texts(css(".effort")) == ["The Gosling last weighed 12 orders and 26 revisions."]
+}
+
+test "a new game takes the opponent and yard that were chosen, and keeps them" {
+  tab = open_game(ambush)
+  tab.click("New game")
+  expect tab.is_visible("This ends the game in progress.") and tab.is_checked("The Gosling")
+  tab.click("The Old Gander")
+  tab.click("The Orchard")
+  tab.click("Begin")
+  tab.reload()
+  expect written_orders(tab) == [] and tab.count(css("#yard .trunk")) == 4
+  expect tab.texts(css(".effort b")) == ["The Old Gander"] and tab.is_visible("How It Goes")
+}
+
+test "leaving a dialog changes nothing" {
+  tab = open_game(ambush)
+  tab.click("New game")
+  tab.click("The Orchard")
+  tab.click("Not now")
+  tab.click("Rules")
+  expect tab.is_visible("The Rules")
+  tab.press("escape")
+  expect not tab.is_visible("The Rules") and written_orders(tab).size == 5
+  tab.click("New game")
+  expect tab.is_checked("The Rickyard")
+}
+
+test "a new game isn't touched by what the goose was doing in the old one" {
+  for delay in [0ms, 1s, 3s] {
+    tab = open_game(before_ambush)
+    wait(delay)
+    tab.click("New game")
+    tab.click("Begin")
+    wait(10s)
+    expect written_orders(tab) == [] and status(tab).starts_with("Your turn.")
+    tab.close()
+  }
 }

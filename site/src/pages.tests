@@ -67,3 +67,8 @@ pub fn pacing(line_count: Int) -> List<Str> {
 pub const ambush: List<Str> = [
   "blue 2 north", "gold 1 south", "gray 1 north", "gold 3 south", "blue 3 north", "2: gold 1 west",
 ]
+
+// The goose has nothing to capture now, but would have had if line 2 had gone west.
+pub const before_ambush: List<Str> = [
+  "blue 2 north", "gold 1 south", "plum 1 east", "gold 3 south", "blue 3 north",
+]

@@ -1,7 +1,7 @@
 import test_tabs { becomes_true, css, wait }
 import ./pages {
-  ambush, blotted_lines, holdings, open_game, pacing, place_of, quill, scores, status, storage_key,
-  written_orders,
+  ambush, before_ambush, blotted_lines, holdings, open_game, pacing, place_of, quill, scores,
+  status, storage_key, written_orders,
 }
 
 with test_tabs
@@ -91,11 +91,6 @@ test "a draft is dropped when another tab takes the turn" {
   wait(2s)
   expect status(first).starts_with("Your turn.") and written_orders(first) == written_orders(second)
 }
-
-// The goose has nothing to capture now, but would have had if line 2 had gone west.
-const before_ambush: List<Str> = [
-  "blue 2 north", "gold 1 south", "plum 1 east", "gold 3 south", "blue 3 north",
-]
 
 test "the goose's revision is replayed a line at a time, and the blot lands when its line comes" {
   tab = open_game(before_ambush)

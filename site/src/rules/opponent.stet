@@ -5,7 +5,7 @@ import ./search { Depth, Survey }
 // A vain bird will give up some tenths of a square for the pleasure of revising.
 pub table Opponent | title: Str       | nature: Str                                     | depth: Depth | vanity: Int {
   gosling          | "The Gosling"    | "Grabs whatever looks best right now."          | 1            | 0
-  goose            | "The Goose"      | "Expects your reply, but can't resist a quill." | 2            | 20
+  goose            | "The Goose"      | "Expects your reply, but can’t resist a quill." | 2            | 20
   gander           | "The Old Gander" | "Thinks three turns ahead, and holds grudges."  | 3            | 0
 }
 

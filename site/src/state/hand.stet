@@ -63,6 +63,15 @@ pub fn pick(piece: Piece) {
 
 pub fn point_at(order: Order?) { @pointed = order }
 
+pub fn target_id(order: Order) -> HtmlName { "target-{order.steps}-{order.direction.name}" }
+
+// Points at an order and gives its square the focus, so that Enter will choose it.
+pub fn reach_for(order: Order) {
+  pick(order.piece)
+  point_at(order)
+  Window.focus(target_id(order))
+}
+
 // A new order is written at once, but a revision waits to be confirmed.
 pub fn choose(order: Order) {
   @picked = order.piece

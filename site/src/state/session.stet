@@ -3,7 +3,9 @@ import storage
 import worker
 import ../rules/diary { Diary }
 import ../rules/game { Turn }
+import ../rules/opponent { Opponent }
 import ../rules/search { Survey }
+import ../rules/yard { Yard }
 
 const goose_pause = 900ms
 const rewind_pause = 1300ms
@@ -39,10 +41,12 @@ pub fn play(turn: Turn) {
   if was_added and turn is :revise(line, _) { replay_from(line) }
 }
 
-pub fn play_again() {
+pub fn start(yard: Yard, opponent: Opponent) {
   forget_last_turn()
-  @saved.set(Diary { ..@saved.value, turns: [] })
+  @saved.set(Diary { yard, opponent })
 }
+
+pub fn play_again() { start(@game.history.yard, @opponent) }
 
 fn forget_last_turn() {
   skip_replay()

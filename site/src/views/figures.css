@@ -15,6 +15,7 @@ path, ellipse {
 .legs { fill: none; stroke: #b9550a; stroke-width: 4 }
 
 .feather { fill: #fffdf6 }
+.plumage { fill: #b98a58 }
 .hay { fill: #e3c25e }
 .straw { fill: none; stroke: #9c7a22 }
 .trunk { fill: #84593a }

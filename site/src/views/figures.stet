@@ -77,3 +77,14 @@ pub view Quill(...svg) {
     <path class="crease" d="M50 12 Q26 28 7 59"/>
   </svg>
 }
+
+pub view Owl(...svg) {
+  <svg viewBox="0 0 64 64" aria-hidden="true" ...>
+    <path class="plumage" d="M11 6 L22 13 Q32 10 42 13 L53 6 Q58 60 32 60 Q6 60 11 6Z"/>
+    <ellipse class="book" cx="22.5" cy="27" rx="9" ry="9"/>
+    <ellipse class="book" cx="41.5" cy="27" rx="9" ry="9"/>
+    <path class="eye" d="M23.5 26.5 v1.5 M40.5 26.5 v1.5"/>
+    <path class="beak" d="M28 35 H36 L32 43Z"/>
+    <path class="crease" d="M21 47 l3 3 l3 -3 M37 47 l3 3 l3 -3"/>
+  </svg>
+}

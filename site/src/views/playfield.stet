@@ -71,6 +71,7 @@ view Target(order: Order, square: Square) {
   live swing = hand.draft.map(draft => Revision(session.game.history, draft.line, order).swing())
 
   <button
+    id={hand.target_id(order)}
     class="target plain"
     class.capture={scene.board.fate(order) is :captures(_)}
     class.gain={(@swing else 0) > 0}

@@ -2,7 +2,7 @@
 p { min-height: 2.6em; margin: 0; line-height: 1.3; text-wrap: balance }
 .row { --gap: 0.5rem; justify-content: center }
 .prompt:focus { outline: none }
-.quill { width: 1.4rem; height: 1.4rem }
+.emblem { width: 1.4rem; height: 1.4rem }
 
 .verdict {
   display: block;

@@ -3,9 +3,10 @@ import icons { Icon }
 import ../rules/board { Board }
 import ../rules/game { Outcome }
 import ../state/hand { Draft }
+import ../state/owl
 import ../state/session
 import ../words
-import ./figures { Quill }
+import ./figures { Owl, Quill }
 
 pub view Prompt() {
   <div class="prompt" tabindex="-1">
@@ -56,11 +57,16 @@ view Situation() {
 view TurnButtons() {
   if not hand.revisable_lines.is_empty() {
     <button class="primary" on.click={hand.take_up_quill()}>
-      <Quill class="quill"/>"Take up the quill"
+      <Quill class="emblem"/>"Take up the quill"
     </button>
   }
   if session.game.is_stuck() {
     <button on.click={hand.give_hopeless_order()}>"Write a hopeless order"</button>
+  }
+  if not session.game.is_stuck() or not hand.revisable_lines.is_empty() {
+    <button aria-busy={owl.consult.running} on.click={owl.consult()}>
+      <Owl class="emblem"/>"Ask the owl"
+    </button>
   }
 }
 

@@ -1,0 +1,40 @@
+import test_tabs { css, wait }
+import ./pages { ambush, open_game, scores, written_orders }
+
+with test_tabs
+
+test "the owl finds a capture, and showing it doesn't play it" {
+  tab = open_game(["blue 1 east", "gold 3 south"])
+  tab.click("Ask the owl")
+  wait(1s)
+  expect tab.texts(css(".counsel p")) == ["The Owl weighed 11 orders, and the goose’s replies."]
+  expect tab.texts(css(".suggestion > *"))
+    == ["Write (wisest)", "you 6, goose 5", "Blue piece, two steps north"]
+
+  tab.click(css(".suggestion"))
+  expect written_orders(tab).size == 2 and tab.is_focused("Blue piece, two steps north")
+  tab.press("enter")
+  expect written_orders(tab).size == 3 and tab.count(css(".counsel")) == 0
+}
+
+test "the owl's revision opens as a draft that comes out as promised" {
+  tab = open_game(ambush)
+  tab.click("Ask the owl")
+  wait(1s)
+  expect tab.count(css(".suggestion")) == 2 and tab.count(css(".favored")) == 1
+  promised = tab.texts(css(".suggestion small"))[1]
+
+  tab.click(css(".suggestion:last-child"))
+  expect tab.texts(css("#new .tally")) == [promised]
+  tab.click("Rewrite history")
+  tab.click("Skip the replay")
+  [yours, theirs] = scores(tab) else panic("there are two scores")
+  expect "you {yours}, goose {theirs}" == promised
+}
+
+test "counsel that arrives after the scribe has moved is never shown" {
+  tab = open_game(ambush)
+  tab.click("Ask the owl")
+  tab.click("Gray piece, one step north")
+  always(() => tab.count(css(".counsel")) == 0, () => wait(2s))
+}

@@ -1,0 +1,46 @@
+// The owl runs the goose's search for the scribe, and gives its counsel.
+import worker
+import ../rules/game { Game, Turn }
+import ../rules/search { Survey }
+import ./hand
+import ./session
+
+// The owl looks as far as the goose's reply.
+const depth = 2
+
+var answer: (Game, Survey)? = none
+
+// Counsel is only good for the position that it was given in.
+pub live counsel: Survey? = if @answer is some((game, survey)) and game == session.game {
+  survey
+} else {
+  none
+}
+
+task forget_counsel {
+  restart on session.game
+
+  @answer = none
+}
+
+pub action consult() {
+  restart if running
+
+  game = session.game
+  survey = await worker.run(() => search.survey(game, depth, 0)) else search.survey(game, depth, 0)
+  @answer = (game, survey)
+}
+
+// Shows a turn on the yard, and leaves it to the scribe to take.
+pub fn show(turn: Turn) {
+  match turn {
+    :write(order) => {
+      hand.put_down_quill()
+      hand.reach_for(order)
+    }
+    :revise(line, order) => {
+      hand.begin_draft(line)
+      hand.choose(order)
+    }
+  }
+}

@@ -1,0 +1,21 @@
+.counsel { display: grid; gap: 0.35rem; padding-bottom: 0.5rem }
+p { display: flex; align-items: center; gap: 0.5rem; margin: 0; font-size: 0.9rem; line-height: 1.2 }
+.owl { flex: none; width: 2.6rem; height: 2.6rem }
+
+.suggestion {
+  display: grid;
+  grid-template-columns: 1fr auto;
+  gap: 0;
+  padding: 0.3rem 0.6rem;
+  border: 1px solid #b99f6e;
+  border-radius: var(--radius);
+  background: var(--parchment-light);
+  line-height: 1.2;
+  text-align: left;
+}
+
+.suggestion:hover { background: #fff }
+.favored { border-color: var(--returned); box-shadow: inset 3px 0 var(--returned) }
+.kind { font-size: 0.85rem; font-weight: 700 }
+.favored .kind { color: var(--returned) }
+i { grid-column: 1 / -1; color: var(--scribe-ink) }

@@ -1,0 +1,24 @@
+.new-game { width: 38rem }
+.choices { display: grid; grid-template-columns: repeat(3, minmax(0, 1fr)); gap: 0.5rem }
+
+label {
+  position: relative;
+  display: flex;
+  flex-direction: column;
+  align-items: stretch;
+  gap: 0.3rem;
+  padding: 0.5rem;
+  border: 2px solid var(--ruling);
+  border-radius: var(--radius);
+  background: var(--parchment-light);
+  line-height: 1.2;
+  cursor: pointer;
+}
+
+label:has(:checked) { border-color: var(--rubric); box-shadow: 0 0 0 1px var(--rubric) }
+label:has(:checked) b { color: var(--rubric) }
+label:has(:focus-visible) { outline: 2px solid var(--ink); outline-offset: 2px }
+
+/* The radio button covers its whole card, unseen. */
+input { position: absolute; inset: 0; z-index: 1; width: 100%; height: 100%; margin: 0; opacity: 0; cursor: pointer }
+footer { align-items: center; justify-content: end }

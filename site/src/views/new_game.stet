@@ -1,0 +1,70 @@
+// The dialog in which to choose an opponent and a yard.
+import widgets/dialog
+import ../rules/board { Board }
+import ../rules/opponent { Opponent }
+import ../rules/yard { Yard }
+import ../state/session
+import ./farmyard { Farmyard }
+
+pub view NewGameDialog(on.close) {
+  var bird = session.opponent
+  var ground = session.game.history.yard
+
+  fn begin() {
+    session.start(@ground, @bird)
+    on.close()
+  }
+
+  <dialog.Dialog class="new-game" aria-label="A new game" on.close={on.close()}>
+    <h2>"A New Game"</h2>
+    <form on.submit={begin()}>
+      <fieldset>
+        <legend>"Your opponent"</legend>
+        <div class="choices">
+          for choice in Opponent.all {
+            <label>
+              <input
+                type="radio"
+                name="opponent"
+                aria-label={choice.title}
+                checked={@bird == choice}
+                on.change={@bird = choice}
+              />
+              <b>{choice.title}</b>
+              <small>{choice.nature}</small>
+            </label>
+          }
+        </div>
+      </fieldset>
+      <fieldset>
+        <legend>"The yard"</legend>
+        <div class="choices">
+          for choice in Yard.all {
+            <label>
+              <input
+                type="radio"
+                name="yard"
+                aria-label={choice.title}
+                checked={@ground == choice}
+                on.change={@ground = choice}
+              />
+              <b>{choice.title}</b>
+              <Farmyard
+                board={Board(choice)}
+                label="A plan of {choice.title}"
+                is_small={true}
+              ></Farmyard>
+            </label>
+          }
+        </div>
+      </fieldset>
+      <footer>
+        if not session.turns.is_empty() and not session.game.is_over() {
+          <small>"This ends the game in progress."</small>
+        }
+        <button type="button" on.click={on.close()}>"Not now"</button>
+        <button class="primary">"Begin"</button>
+      </footer>
+    </form>
+  </dialog.Dialog>
+}
