@@ -1,4 +1,5 @@
 import ./state/comparison
+import ./state/keys
 import ./state/owl
 import ./views/counsel { Counsel }
 import ./views/heckler { Heckler }
@@ -15,7 +16,7 @@ type Dialog = rules | new_game
 var open: Dialog? = none
 
 view Page() {
-  <div class="desk light">
+  <div class="desk light" on.keydown={keys.press(event)}>
     <header>
       <h1>
         "The Goose " <del aria-hidden="true">"Respects"</del> " " <ins>"Revises"</ins> " History"
@@ -35,7 +36,7 @@ view Page() {
       <section id="margin" aria-label="The margin"><Margin/></section>
     </main>
     match @open {
-      some(:rules) => <RulesDialog on.close={@open = none}></RulesDialog>
+      some(:rules) => <RulesDialog on.close={@open = none}/>
       some(:new_game) => <NewGameDialog on.close={@open = none}/>
       none => {}
     }

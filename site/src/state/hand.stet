@@ -20,6 +20,12 @@ pub live draft: Draft? = if @begun is some(found) and @revisable_lines.has(found
   none
 }
 
+pub live earlier_line: Size? =
+  @revisable_lines.last_where(line => @draft is some(found) and line < found.line)
+
+pub live later_line: Size? =
+  @revisable_lines.first_where(line => @draft is some(found) and line > found.line)
+
 // The orders that the scribe can give just now, at the draft's line if there's one.
 pub live options: List<Order> = all_orders(:scribe).filter(order => is_option(order))
 
@@ -55,6 +61,8 @@ fn is_option(order: Order) -> Bool {
       session.game.board().allows(order)
     }
 }
+
+pub fn can_move(piece: Piece) -> Bool { @options.any(order => order.piece == piece) }
 
 pub fn pick(piece: Piece) {
   @picked = piece

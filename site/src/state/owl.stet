@@ -17,6 +17,9 @@ pub live counsel: Survey? = if @answer is some((game, survey)) and game == sessi
   none
 }
 
+pub live has_anything_to_say =
+  session.is_scribes_turn and not (session.game.is_stuck() and hand.revisable_lines.is_empty())
+
 task forget_counsel {
   restart on session.game
 

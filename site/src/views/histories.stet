@@ -15,7 +15,7 @@ const numerals: List<Str> = ["I", "II", "III", "IV", "V", "VI"]
 pub view Histories(revision: Revision) {
   live has_tabs = hand.draft is none and session.revisions.size > 1
 
-  <header>
+  <header on.keydown={keep_arrows(event)}>
     <h2>"Two Histories"</h2>
     if @has_tabs {
       <tabs.Tabs
@@ -34,6 +34,11 @@ pub view Histories(revision: Revision) {
   } else {
     <Comparison revision={revision}/>
   }
+}
+
+// The tabs and the slider use the arrow keys themselves, so those mustn't also aim a piece.
+fn keep_arrows(event: KeyEvent) {
+  if event.key.starts_with("Arrow") { event.stop_propagation() }
 }
 
 view Comparison(revision: Revision) {
@@ -58,7 +63,7 @@ view Comparison(revision: Revision) {
       />
     </div>
     <LeadChart revision={revision} count={@count}/>
-    <label>
+    <label on.keydown={keep_arrows(event)}>
       <input
         type="range"
         aria-label="Lines replayed"

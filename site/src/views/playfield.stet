@@ -15,7 +15,7 @@ pub view Playfield() {
     </Farmyard>
     <div class="squares">
       for piece in Piece.all {
-        if not hand.options.any(order => order.piece == piece) { continue }
+        if not hand.can_move(piece) { continue }
         square = scene.board.place(piece) else continue
         <Grip piece={piece} square={square}/>
       }

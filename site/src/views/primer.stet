@@ -1,6 +1,8 @@
 // The rules: a short version for the margin, and the whole of them for a dialog.
 import widgets/dialog
+import widgets/shortcuts
 import ../rules/game { loan_turns, max_revisions, record_lines }
+import ../state/keys
 
 pub view Primer() {
   <h2>"How It Goes"</h2>
@@ -18,7 +20,7 @@ pub view Primer() {
   </div>
 }
 
-pub view RulesDialog(on.close, children: view()) {
+pub view RulesDialog(on.close) {
   <dialog.Dialog class="rules" aria-label="The rules" on.close={on.close()}>
     <h2 tabindex="-1" autofocus>"The Rules"</h2>
     <h3>"Orders"</h3>
@@ -45,7 +47,11 @@ pub view RulesDialog(on.close, children: view()) {
       </li>
       <li>"There’s ink for {max_revisions} revisions, between the two of you."</li>
     </ul>
-    children()
+    <details>
+      <summary>"Playing by keyboard"</summary>
+      <p>"Press an arrow again to go further, and Enter to choose the square."</p>
+      <shortcuts.Sheet commands={keys.commands}/>
+    </details>
     <footer><button class="primary" on.click={on.close()}>"Back to the yard"</button></footer>
   </dialog.Dialog>
 }

@@ -63,7 +63,7 @@ view TurnButtons() {
   if session.game.is_stuck() {
     <button on.click={hand.give_hopeless_order()}>"Write a hopeless order"</button>
   }
-  if not session.game.is_stuck() or not hand.revisable_lines.is_empty() {
+  if owl.has_anything_to_say {
     <button aria-busy={owl.consult.running} on.click={owl.consult()}>
       <Owl class="emblem"/>"Ask the owl"
     </button>
@@ -71,16 +71,8 @@ view TurnButtons() {
 }
 
 view DraftButtons(draft: Draft) {
-  <StepButton
-    label="Earlier line"
-    icon={icons.chevron_up}
-    line={hand.revisable_lines.last_where(line => line < draft.line)}
-  />
-  <StepButton
-    label="Later line"
-    icon={icons.chevron_down}
-    line={hand.revisable_lines.first_where(line => line > draft.line)}
-  />
+  <StepButton label="Earlier line" icon={icons.chevron_up} line={hand.earlier_line}/>
+  <StepButton label="Later line" icon={icons.chevron_down} line={hand.later_line}/>
   <button class="primary" disabled={draft.order is none} on.click={hand.confirm_draft()}>
     "Rewrite history"
   </button>

@@ -1,0 +1,48 @@
+import test_tabs { BrowserTab, open_tab, wait }
+import ./pages { ambush, open_game, pacing, status, written_orders }
+
+with test_tabs
+
+fn press_all(tab: BrowserTab, keys: Str) {
+  for key in keys.words() { tab.press(key) }
+}
+
+test "an order can be aimed and written from the keyboard" {
+  tab = open_tab("/")
+  press_all(tab, "b up up up up")
+  expect tab.is_focused("Blue piece, one step north")
+  press_all(tab, "down up enter")
+  expect written_orders(tab) == ["Blue piece, two steps north."]
+}
+
+test "a revision can be drafted, canceled and made from the keyboard" {
+  tab = open_game(ambush)
+  press_all(tab, "q ] ] [")
+  expect tab.is_visible("The yard before line 3")
+  press_all(tab, "r escape")
+  expect status(tab).starts_with("Your turn.")
+
+  press_all(tab, "q right enter r")
+  expect status(tab).starts_with("You rewrite line 1!")
+  press_all(tab, "escape")
+  expect written_orders(tab)[0] == "Blue piece, one step east."
+    and status(tab) == "The goose is thinking…"
+}
+
+test "keys do nothing on the goose's turn, or behind a dialog" {
+  tab = open_game(pacing(1))
+  press_all(tab, "q o up enter r")
+  expect written_orders(tab).size == 1
+  wait(1s)
+  tab.click("Rules")
+  press_all(tab, "up enter")
+  expect written_orders(tab).size == 2
+}
+
+test "the arrows move the slider while it has the focus" {
+  tab = open_game(ambush)
+  tab.press_in("Lines replayed", "left")
+  tab.press("left")
+  tab.press("right")
+  expect tab.is_visible("After line 4 of 5") and tab.is_focused("Lines replayed")
+}

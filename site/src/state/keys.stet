@@ -1,0 +1,52 @@
+// Playing from the keyboard.
+import widgets/shortcuts { Command }
+import ../rules/order { Piece }
+import ../rules/yard { Direction }
+import ./hand
+import ./owl
+import ./session
+
+pub type Action = pick(Piece) | reach(Direction) | quill | earlier | later | rewrite | owl | escape
+
+pub const commands: List<Command<Action>> = [
+  Command { id: :pick(:gray), label: "Pick gray", keys: "g" },
+  Command { id: :pick(:blue), label: "Pick blue", keys: "b" },
+  Command { id: :pick(:plum), label: "Pick plum", keys: "p" },
+  Command { id: :reach(:north), label: "Aim north", keys: "up" },
+  Command { id: :reach(:east), label: "Aim east", keys: "right" },
+  Command { id: :reach(:south), label: "Aim south", keys: "down" },
+  Command { id: :reach(:west), label: "Aim west", keys: "left" },
+  Command { id: :quill, label: "Take up the quill", keys: "q" },
+  Command { id: :earlier, label: "Earlier line", keys: "[" },
+  Command { id: :later, label: "Later line", keys: "]" },
+  Command { id: :rewrite, label: "Rewrite history", keys: "r" },
+  Command { id: :owl, label: "Ask the owl", keys: "o" },
+  Command { id: :escape, label: "Cancel, or skip a replay", keys: "escape" },
+]
+
+var listener = shortcuts.Listener()
+
+pub fn press(event: KeyEvent) {
+  pressed = @listener.press(event, commands) else return
+  match pressed {
+    :pick(piece) => if hand.can_move(piece) { hand.pick(piece) }
+    :reach(direction) => reach(direction)
+    :quill => if hand.draft is none { hand.take_up_quill() }
+    :earlier => if hand.earlier_line is some(line) { hand.begin_draft(line) }
+    :later => if hand.later_line is some(line) { hand.begin_draft(line) }
+    :rewrite => hand.confirm_draft()
+    :owl => if owl.has_anything_to_say { owl.consult() }
+    :escape => {
+      hand.put_down_quill()
+      session.skip_replay()
+    }
+  }
+}
+
+// Each press in the same direction aims a step further, and then starts again from the nearest.
+fn reach(direction: Direction) {
+  ahead = hand.options.filter(order => order.piece == hand.piece and order.direction == direction)
+  steps = if hand.aim is some(aim) and aim.direction == direction { aim.steps } else { 0 }
+  order = ahead.first_where(next => next.steps > steps) else ahead.first() else return
+  hand.reach_for(order)
+}
