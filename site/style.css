@@ -28,6 +28,9 @@
   --tufts: #a3b371;
 }
 
+/* On a large screen, everything grows together. */
+html { font-size: clamp(100%, min(1.15vw, 2vh), 150%) }
+
 h2 {
   margin: 0;
   color: var(--rubric);
@@ -36,7 +39,7 @@ h2 {
   letter-spacing: 0.06em;
 }
 
-button:not(.plain, .primary, .ghost, .danger, [aria-pressed="true"]) {
+button:not(.plain, .primary, .ghost, [role="tab"]) {
   border: 1px solid #b99f6e;
   color: var(--ink);
   background: var(--parchment-light);

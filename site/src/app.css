@@ -34,3 +34,21 @@ main {
 section { display: flex; flex-direction: column }
 #yard { gap: 0.6rem }
 .voice { min-height: 10rem; margin-bottom: 0.6rem; border-bottom: 3px double var(--ruling) }
+
+@media (width < 72rem) {
+  main { grid-template: "yard record" auto "margin record" 1fr / minmax(0, 1.15fr) minmax(22rem, 1fr) }
+  #yard { grid-area: yard }
+  #record { grid-area: record; align-self: start }
+  #margin { grid-area: margin }
+  .voice { min-height: 0; padding-bottom: 0.5rem }
+}
+
+@media (width < 48rem) {
+  .desk { padding-inline: max(0.3rem, 50% - 17rem) }
+  header { flex-wrap: nowrap; gap: 0; padding-block: 0.3rem }
+  header .row { --gap: 0; flex: none }
+  header button { padding-inline: 0.45rem; font-size: 0.9rem }
+  h1 { font-size: clamp(0.95rem, 4.6vw, 1.5rem) }
+  h1 del { display: none }
+  main { grid-template: "yard" "margin" "record" / minmax(0, 1fr); gap: 0.8rem; padding: 0.7rem 0.6rem }
+}

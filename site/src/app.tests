@@ -164,3 +164,24 @@ test "a new game isn't touched by what the goose was doing in the old one" {
     tab.close()
   }
 }
+
+test "the page fits a phone, a tablet and a laptop" {
+  tab = open_game(ambush)
+  tab.click("Take up the quill")
+  for width in [340, 390, 800, 1160] {
+    tab.resize(width, 800)
+    expect not tab.overflows_horizontally(css("html"))
+      and not tab.overflows_horizontally(css("#record"))
+  }
+}
+
+test "each button lies over the square that it stands for" {
+  tab = open_tab("/")
+  for width in [390, 1280] {
+    tab.resize(width, 800)
+    plot = tab.bounding_box(css("#yard .plot[transform='translate(50 250)'] rect"))
+    button = tab.bounding_box("Gray piece, three steps north")
+    expect (plot.x - button.x).abs() < 3.0 and (plot.y - button.y).abs() < 3.0
+    expect (plot.width - button.width).abs() < 5.0
+  }
+}

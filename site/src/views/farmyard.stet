@@ -121,6 +121,13 @@ pub view Trail(board: Board, order: Order, is_struck: Bool = false) {
     class.struck={is_struck}
     transform="{at(from)} rotate({degrees})"
   >
+    if board.fate(order) is :captures(_) {
+      <path
+        class="scuffle"
+        transform="translate(0 {-order.steps * cell})"
+        d="M0 -56 L12 -32 L38 -42 L32 -14 L57 -2 L33 11 L43 39 L14 32 L1 57 L-12 33 L-40 42 L-32 14 L-57 0 L-33 -12 L-41 -40 L-13 -32Z"
+      />
+    }
     if board.allows(order) {
       <path class="shaft" d="M0 0 V{-length}"/>
       <path d="M-12 {14 - length} L0 {-length} L12 {14 - length}"/>

@@ -1,4 +1,10 @@
-.playfield { position: relative; container-type: inline-size }
+/* In a short window, the yard leaves room for the words and buttons under it. */
+.playfield {
+  position: relative;
+  width: min(100%, max(21rem, 100svh - 15.5rem));
+  margin-inline: auto;
+  container-type: inline-size;
+}
 
 /* The inset is the farmyard's verge, as a share of its whole width. */
 .squares {

@@ -8,7 +8,7 @@ li {
   flex: 1 0 auto;
   align-items: center;
   gap: 0.3rem;
-  min-height: 1.95rem;
+  min-height: clamp(1.6rem, 5svh - 0.45rem, 1.95rem);
   margin: 0;
   padding-right: 0.2rem;
   border-bottom: 1px solid var(--ruling);
@@ -17,9 +17,9 @@ li {
 
 .line-number { flex: 0 0 1.3rem; color: var(--rubric); font-size: 0.85rem; text-align: right }
 .portrait { flex: none; width: 1.5rem; height: 1.5rem }
-.wording { position: relative; display: grid; flex: none }
-.order { color: var(--side-ink); font-style: italic; white-space: nowrap }
-.note { display: grid; margin-left: auto; color: var(--rubric); font-size: 0.8rem; text-align: right }
+.wording { position: relative; display: grid; padding-block: 0.15rem }
+.order { color: var(--side-ink); font-style: italic }
+.note { display: grid; flex: 1 1 0; color: var(--rubric); font-size: 0.8rem; text-align: right }
 
 .entry .order { animation: write 0.5s linear }
 .blank .line-number { color: var(--faded-ink) }
@@ -51,6 +51,10 @@ button { flex: none; width: 1.3rem; min-height: 0; padding: 0; background: none;
 button::after { content: ""; position: absolute; inset: 0 }
 button:active { translate: none; scale: none; transform: none }
 .quill { display: block; width: 1.3rem; height: 1.3rem }
+
+@media (width < 48rem) {
+  .blank:not(.next) { display: none }
+}
 
 @keyframes write { from { clip-path: inset(0 100% 0 0) } to { clip-path: inset(0) } }
 @keyframes splash { from { scale: 0 } }
