@@ -185,3 +185,11 @@ test "each button lies over the square that it stands for" {
     expect (plot.width - button.width).abs() < 5.0
   }
 }
+
+test "each turn begins with what the goose did, and warns of a last chance" {
+  expect status(open_game(ambush)) == "Your turn. The goose rewrote line 2."
+  expect status(open_game(pacing(8))) == "Your turn. The goose wrote “White piece, one step north.”"
+  expect status(open_game(pacing(10))).ends_with("south.” Use the quill now, or it goes back.")
+  expect status(open_game(pacing(3) + ["2: white 2 south"] + pacing(16)))
+    .ends_with("The next line ends the game.")
+}

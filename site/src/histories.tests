@@ -8,7 +8,7 @@ fn summary(tab: BrowserTab) -> Text { tab.texts(css(".summary")).join("") }
 
 test "the old and new histories are drawn together, with their differences outlined" {
   tab = open_game(ambush)
-  expect summary(tab) == "The goose rewrote line 2: 1 line blotted."
+  expect summary(tab) == "The goose rewrote line 2: 1 line blotted, blue captured."
   expect tallies(tab) == ["you 9, goose 7", "you 5, goose 7"]
   expect holdings(tab, within: "#old")
     == [".gsg.g", "..sg..", "..sg..", "..sg..", "s.sg..", "s.s.s."]
@@ -49,11 +49,12 @@ test "a draft is compared with the record as it stands, and earlier revisions ca
   tab.click("Take up the quill")
   expect summary(tab) == "Choose a new line 1, and see the two part ways."
   tab.click("Blue piece, one step east")
-  expect summary(tab) == "If you rewrite line 1: 1 line restored."
+  expect summary(tab) == "If you rewrite line 1: 1 line restored, blue saved."
   expect tallies(tab) == ["you 5, goose 7", "you 8, goose 7"]
 
   tab.click("Rewrite history")
-  expect summary(tab) == "You rewrote line 1: 1 line restored." and tab.is_visible("Before line 1")
+  expect summary(tab) == "You rewrote line 1: 1 line restored, blue saved."
+    and tab.is_visible("Before line 1")
   tab.click("I")
   expect tallies(tab) == ["you 9, goose 7", "you 5, goose 7"]
   tab.click("II")

@@ -40,15 +40,15 @@ pub fn signed(number: Int) -> Text {
   if number > 0 { "+{number}" } else if number < 0 { "−{-number}" } else { "0" }
 }
 
-// What a revision does to the lines below it, such as "2 lines blotted, 1 restored".
+// What comes of a revision, such as "2 lines blotted, 1 line restored, gold captured".
 pub fn fallout_text(revision: Revision) -> Text {
   (blotted, returned) = (revision.count(:blotted), revision.count(:returned))
-  match (blotted, returned) {
-    (0, 0) => "nothing newly blotted"
-    (_, 0) => "{blotted.with_noun("line", "lines")} blotted"
-    (0, _) => "{returned.with_noun("line", "lines")} restored"
-    else => "{blotted.with_noun("line", "lines")} blotted, {returned} restored"
-  }
+  var parts = List<Text>()
+  if blotted > 0 { parts.push("{blotted.with_noun("line", "lines")} blotted") }
+  if returned > 0 { parts.push("{returned.with_noun("line", "lines")} restored") }
+  for piece in revision.pieces_lost() { parts.push("{piece.name} captured") }
+  for piece in revision.pieces_saved() { parts.push("{piece.name} saved") }
+  if parts.is_empty() { "no later line blotted or restored" } else { parts.join(", ") }
 }
 
 // How much a search covered, such as "14 orders and 87 revisions".

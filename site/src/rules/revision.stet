@@ -1,10 +1,9 @@
 // One rewritten line, with the old history and the new one side by side.
-import ./board { Fate }
 import ./history { History }
-import ./order { Order, Side }
+import ./order { Order, Piece, Side }
 
 // How a later line fares in the new history, when that differs from the old.
-pub type Change = blotted | returned | now_captures | no_longer_captures
+pub type Change = blotted | returned
 
 pub type Revision {
   pub readonly line: Size,
@@ -34,23 +33,25 @@ pub fn Revision.swing(self) -> Int {
 
 pub fn Revision.change_at(self, line: Size) -> Change? {
   if line <= @line or line >= @after.size() { return none }
-  change_between(@before.fate(line), @after.fate(line))
-}
-
-fn change_between(was: Fate, now: Fate) -> Change? {
-  claim (result == :blotted) == (now.is_blotted() and not was.is_blotted())
-  claim (result == :returned) == (was.is_blotted() and not now.is_blotted())
-
-  match (was, now) {
-    (:blotted(_), :blotted(_)) | (:walks, :walks) => none
-    (_, :blotted(_)) => :blotted
-    (:blotted(_), _) => :returned
-    (_, :captures(_)) => if was == now { none } else { :now_captures }
-    (:captures(_), :walks) => :no_longer_captures
+  match (@before.fate(line).is_blotted(), @after.fate(line).is_blotted()) {
+    (false, true) => :blotted
+    (true, false) => :returned
+    else => none
   }
 }
 
 // How many later lines undergo a change.
 pub fn Revision.count(self, change: Change) -> Int {
   List.filled_by(@after.size(), line => @change_at(line)).count(found => found == change)
+}
+
+// The pieces that are captured by the end of the new history, but weren't in the old.
+pub fn Revision.pieces_lost(self) -> List<Piece> { missing_from(@after, @before) }
+
+pub fn Revision.pieces_saved(self) -> List<Piece> { missing_from(@before, @after) }
+
+fn missing_from(history: History, other: History) -> List<Piece> {
+  Piece.all.filter(
+    piece => history.board().place(piece) is none and other.board().place(piece) is not none
+  )
 }

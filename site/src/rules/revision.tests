@@ -9,11 +9,12 @@ fn march() -> History {
   game_after(:rickyard, turns).history
 }
 
-test "a revision tells which later lines it blots, and which capture because of it" {
+test "a revision tells which later lines it blots, and which pieces it costs" {
   ambush = Revision(march(), 1, order("gold 1 west"))
   expect ambush.author() == :goose and ambush.struck() == order("gold 1 south")
-  expect changes(ambush) == [none, none, none, :now_captures, :blotted]
+  expect changes(ambush) == [none, none, none, none, :blotted]
   expect ambush.count(:blotted) == 1 and ambush.count(:returned) == 0
+  expect ambush.pieces_lost() == [:blue] and ambush.pieces_saved() == []
 
   // The goose was behind by 7 squares to 9, and is now ahead by 7 to 5.
   expect ambush.swing() == 4
@@ -22,9 +23,10 @@ test "a revision tells which later lines it blots, and which capture because of 
 test "a second revision can bring back what the first blotted" {
   ambush = Revision(march(), 1, order("gold 1 west"))
   escape = Revision(ambush.after, 0, order("blue 1 west"))
-  expect changes(escape) == [none, none, none, :no_longer_captures, none]
+  expect changes(escape) == [none, none, none, none, none]
+  expect escape.pieces_saved() == [:blue]
 
   rescue = Revision(ambush.after, 1, order("gold 1 south"))
-  expect changes(rescue) == [none, none, none, :no_longer_captures, :returned]
-  expect rescue.swing() == -4
+  expect changes(rescue) == [none, none, none, none, :returned]
+  expect rescue.swing() == -4 and rescue.pieces_saved() == [:blue] and rescue.pieces_lost() == []
 }

@@ -1,7 +1,7 @@
 // The words under the yard, which say what's happening and what the scribe can do about it.
 import icons { Icon }
 import ../rules/board { Board }
-import ../rules/game { Outcome }
+import ../rules/game { Game, Outcome, Turn }
 import ../state/hand { Draft }
 import ../state/owl
 import ../state/session
@@ -36,7 +36,7 @@ view Situation() {
     <strong>"The goose is thinking…"</strong>
   } else if hand.proposal is some(proposal) {
     <strong>"{words.order_text(proposal.amended())}:"</strong>
-    " the record would end at {words.score_text(proposal.after.board())}, with {words.fallout_text(proposal)}."
+    " the score would be {words.score_text(proposal.after.board())}; {words.fallout_text(proposal)}."
   } else if hand.draft is some(draft) {
     <strong>"Rewriting line {draft.line + 1}."</strong>
     if hand.options.is_empty() {
@@ -49,9 +49,24 @@ view Situation() {
     " Any that you write now is blotted from the start."
   } else {
     <strong>"Your turn."</strong>
-    " Pick one of your pieces, and then a numbered square."
-    if not hand.revisable_lines.is_empty() { " Or rewrite a line of your own." }
+    " {turn_news(session.game, session.turns.last())}"
   }
+}
+
+// What the scribe most needs to know at the start of a turn.
+fn turn_news(game: Game, last_turn: Turn?) -> Text {
+  turn = last_turn else return "Pick one of your pieces, and then a numbered square."
+  news = match turn {
+    :write(order) => "The goose wrote “{words.order_text(order)}.”"
+    :revise(line, _) => "The goose rewrote line {line + 1}."
+  }
+
+  if game.lines_left() == 1 { return "{news} The next line ends the game." }
+  if game.quill == :scribe and game.ink_left() > 0 and game.loan_left == 1 {
+    return "{news} Use the quill now, or it goes back."
+  }
+
+  news
 }
 
 view TurnButtons() {
