@@ -193,3 +193,12 @@ test "each turn begins with what the goose did, and warns of a last chance" {
   expect status(open_game(pacing(3) + ["2: white 2 south"] + pacing(16)))
     .ends_with("The next line ends the game.")
 }
+
+test "a trail shows the latest order, or the one that's being pointed at" {
+  tab = open_game(["blue 1 east", "gold 2 south"])
+  expect tab.attribute(css("#yard .trail.goose"), "transform") == "translate(350 50) rotate(180)"
+  expect tab.attribute(css("#yard .shaft"), "d") == "M0 0 V-166"
+  tab.hover("Gray piece, one step east")
+  expect tab.attribute(css("#yard .trail"), "transform") == "translate(50 550) rotate(90)"
+  expect tab.attribute(css("#yard .shaft"), "d") == "M0 0 V-66"
+}
