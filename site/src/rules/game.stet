@@ -79,6 +79,23 @@ pub fn Game.may_revise(self, line: Size) -> Bool {
 }
 
 pub fn Game.allows(self, turn: Turn) -> Bool {
+  spec orders = @history.orders
+  spec is_movers = orders.size < record_lines and turn.order().side() == @mover
+  claim if turn is :write(order) {
+    result == (is_movers and (replayed(@history.yard, orders).allows(order) or @is_stuck()))
+  }
+
+  claim if turn is :revise(line, order) {
+    result
+      == (is_movers
+        and @quill == @mover
+        and @revisions < max_revisions
+        and line < orders.size
+        and orders[line].side() == @mover
+        and orders[line] != order
+        and replayed(@history.yard, orders[..line]).allows(order))
+  }
+
   if @is_over() or turn.order().side() != @mover { return false }
   match turn {
     :write(order) => @board().allows(order) or @is_stuck()
@@ -179,6 +196,9 @@ pub fn Game.after(self, turn: Turn) -> Game {
 pub fn Game.board_after(self, turn: Turn) -> Board {
   require @allows(turn)
   claim result == @after(turn).board()
+  claim if turn is :revise(line, order) {
+    result == replayed(@history.yard, @history.orders.with_item_at(line, order))
+  }
 
   match turn {
     :write(order) => @board().after(order)

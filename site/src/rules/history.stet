@@ -73,3 +73,11 @@ pub fn History.board_if_rewritten(self, line: Size, order: Order) -> Board {
   for later in line + 1..@orders.size { board.obey(@orders[later]) }
   board
 }
+
+// Putting a line back as it was restores every later line, whatever had been blotted meanwhile.
+pub proof fn blots_leave_no_trace(history: History, line: Size, order: Order, later: Size) {
+  require line < history.orders.size and later < history.orders.size
+
+  spec restored = history.rewritten(line, order).rewritten(line, history.orders[line])
+  claim restored.fate(later) == history.fate(later) and restored.board() == history.board()
+}

@@ -22,6 +22,10 @@ pub type Steps = Int where 1 <= it <= max_steps
 
 // The square that's some steps away, or none if that's beyond the fence.
 pub fn square_toward(from: Square, direction: Direction, steps: Steps) -> Square? {
+  claim (result is none)
+    == not (0 <= column(from) + direction.eastward * steps < width
+      and 0 <= row(from) + direction.southward * steps < width)
+
   // Nobody walks off one edge and comes back at another.
   claim if result is some(to) {
     column(to) == column(from) + direction.eastward * steps
