@@ -32,7 +32,7 @@ test "a blotted order returns when a revision makes it possible again" {
   tab.click("Take up the quill")
   tab.click("Blue piece, one step east")
   expect status(tab)
-    == "Blue piece, one step east: the score would be you 8, goose 7; 1 line restored, blue saved."
+    == "Blue piece, one step east. You’d hold 8 to the goose’s 7, with 1 line restored, blue saved."
   expect blotted_lines(tab) == [] and quill(tab) == "Your quill, 3 turns left"
 
   tab.click("Rewrite history")

@@ -113,7 +113,7 @@ view Standing(piece: Piece, square: Square, has_tag: Bool) {
 // cross.
 pub view Trail(board: Board, order: Order, is_struck: Bool = false) {
   from = board.place(order.piece) else return
-  degrees = 90 * Int(order.direction)
+  degrees = 90 * Int(order.direction)  // The directions are listed clockwise from north.
   length = order.steps * cell - 34
 
   <g

@@ -1,5 +1,6 @@
 // The old history and the new one, side by side.
 import widgets/tabs
+import ../rules/game { max_revisions }
 import ../rules/history { History }
 import ../rules/revision { Revision }
 import ../rules/yard
@@ -10,7 +11,7 @@ import ../words
 import ./farmyard { Farmyard, Outline, Trail }
 import ./lead_chart { LeadChart }
 
-const numerals: List<Str> = ["I", "II", "III", "IV", "V", "VI"]
+const numerals: [Str; max_revisions] = ["I", "II", "III", "IV", "V", "VI"]
 
 pub view Histories(revision: Revision) {
   live has_tabs = hand.draft is none and session.revisions.size > 1

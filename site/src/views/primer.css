@@ -23,4 +23,6 @@
 .rules { width: 42rem }
 .rules h2 { outline: none }
 ul { margin: 0; padding-left: 1.2rem; line-height: 1.35 }
+summary { color: var(--rubric); font-weight: 700 }
+details :global(dl) { display: block; columns: 2 14rem; column-gap: 2rem }
 footer { display: flex; justify-content: end }

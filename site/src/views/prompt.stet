@@ -35,14 +35,15 @@ view Situation() {
   } else if session.is_gooses_turn {
     <strong>"The goose is thinking…"</strong>
   } else if hand.proposal is some(proposal) {
-    <strong>"{words.order_text(proposal.amended())}:"</strong>
-    " the score would be {words.score_text(proposal.after.board())}; {words.fallout_text(proposal)}."
+    board = proposal.after.board()
+    <strong>"{words.order_text(proposal.amended())}."</strong>
+    " You’d hold {board.score(:scribe)} to the goose’s {board.score(:goose)}, with {words.fallout_text(proposal)}."
   } else if hand.draft is some(draft) {
-    <strong>"Rewriting line {draft.line + 1}."</strong>
+    <strong>"Line {draft.line + 1} says “{words.order_text(session.game.history.orders[draft.line])}.”"</strong>
     if hand.options.is_empty() {
       " No other order was possible then."
     } else {
-      " Each square shows how your lead would change, once every later line has been replayed."
+      " Each square shows what going there would do to your lead today."
     }
   } else if session.game.is_stuck() {
     <strong>"No order of yours is possible."</strong>
