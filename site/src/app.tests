@@ -104,6 +104,7 @@ test "the twentieth line ends the game, and the side with more squares wins" {
   expect tab.count(css(".target, .grip")) == 0
   tab.click("Play again")
   expect written_orders(tab) == [] and scores(tab) == ["3", "3"]
+  expect tab.texts(css(".effort b")) == ["The Gosling"]
 }
 
 test "a scribe with no pieces left fills the line with a blotted order" {
@@ -201,4 +202,11 @@ test "a trail shows the latest order, or the one that's being pointed at" {
   tab.hover("Gray piece, one step east")
   expect tab.attribute(css("#yard .trail"), "transform") == "translate(50 550) rotate(90)"
   expect tab.attribute(css("#yard .shaft"), "d") == "M0 0 V-66"
+}
+
+test "the obstacles are drawn where the rules have them" {
+  tab = open_tab("/")
+  for place in ["150 250", "450 350"] {
+    expect tab.count(css("#yard [transform='translate({place})'] .hay")) == 1
+  }
 }

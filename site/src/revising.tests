@@ -125,3 +125,20 @@ test "a replay stops when another tab starts a new game" {
   wait(2s)
   expect written_orders(tab) == [] and status(tab).starts_with("Your turn.")
 }
+
+test "a revision that would lose ground is marked as a loss" {
+  // Gray's three steps north are worth three squares, and any shorter order is worth fewer.
+  tab = open_game(["gray 3 north", "white 1 south", "blue 1 north", "2: white 2 south"])
+  tab.click("Take up the quill")
+  expect status(tab).starts_with("Line 1 says “Gray piece, three steps north.”")
+  expect tab.texts(css(".target.loss")) == ["−2", "−1", "−2"]
+    and tab.count(css(".target.gain")) == 0
+  tab.click("Later line")
+  expect tab.texts(css(".target.gain")) == ["+1", "+2"]
+}
+
+test "a line that's been rewritten twice shows what it last said" {
+  tab = open_game(ambush + ["1: blue 1 east", "2: red 1 west"])
+  expect tab.texts(css("#record del"))
+    == ["Blue piece, two steps north.", "Gold piece, one step west."]
+}

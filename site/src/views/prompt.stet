@@ -39,7 +39,9 @@ view Situation() {
     <strong>"{words.order_text(proposal.amended())}."</strong>
     " You’d hold {board.score(:scribe)} to the goose’s {board.score(:goose)}, with {words.fallout_text(proposal)}."
   } else if hand.draft is some(draft) {
-    <strong>"Line {draft.line + 1} says “{words.order_text(session.game.history.orders[draft.line])}.”"</strong>
+    <strong>
+      "Line {draft.line + 1} says “{words.order_text(session.game.history.orders[draft.line])}.”"
+    </strong>
     if hand.options.is_empty() {
       " No other order was possible then."
     } else {
