@@ -29,6 +29,11 @@ pub type Board {
   claim every square: Square { @yard.is_open(square) or @holders[square] is none }
 
 pub fn Board.new(yard: Yard) -> Board {
+  claim result.yard == yard and every piece: Piece { result.place(piece) == piece.home }
+  claim every square: Square {
+    (result.holders[square] is none) == every piece: Piece { piece.home != square }
+  }
+
   var places: [Square?; piece_count] = [none; piece_count]
   var holders: [Side?; square_count] = [none; square_count]
   for piece in Piece.all {
@@ -45,10 +50,26 @@ pub fn Board.piece_on(self, square: Square) -> Piece? {
   Piece.all.first_where(piece => @place(piece) == square)
 }
 
-pub fn Board.score(self, side: Side) -> Int { @holders.count(holder => holder == side) }
+// Every square that a side holds counts once, whether or not a piece stands on it.
+pub spec fn squares_held(board: Board, side: Side) -> Int {
+  claim 0 <= result <= square_count
+  claim result == board.holders.count(holder => holder == side)
+
+  range_list(0, square_count).count(square => board.holders[square] == side)
+}
+
+pub fn Board.score(self, side: Side) -> Int {
+  claim result == squares_held(self, side)
+
+  @holders.count(holder => holder == side)
+}
 
 // How many more squares a side holds than its rival.
-pub fn Board.lead(self, side: Side) -> Int { @score(side) - @score(side.rival()) }
+pub fn Board.lead(self, side: Side) -> Int {
+  claim result == squares_held(self, side) - squares_held(self, side.rival())
+
+  @score(side) - @score(side.rival())
+}
 
 // The square that the order's piece would be on after some of its steps.
 pub fn Board.square_along(self, order: Order, step: Steps) -> Square? {
@@ -63,11 +84,31 @@ spec fn is_step_clear(board: Board, order: Order, step: Steps) -> Bool {
   }
 }
 
+// Whether a step onto a square, or off the yard, runs into this hindrance.
+spec fn is_met(board: Board, hindrance: Hindrance, onto: Square?) -> Bool {
+  square = onto else return hindrance == :fence
+  match hindrance {
+    :obstacle(obstacle) => yard.obstacle(board.yard, square) == obstacle
+    :piece(piece) => board.place(piece) == square
+    :fence | :captured => false
+  }
+}
+
 pub fn Board.fate(self, order: Order) -> Fate {
   claim result.is_blotted() == any step in 1..=order.steps { not is_step_clear(self, order, step) }
   claim if not result.is_blotted() {
     every piece: Piece {
       (result == :captures(piece)) == (@place(piece) == @square_along(order, order.steps))
+    }
+  }
+
+  // The reason that's given for a blot is the first thing in the piece's way.
+  claim (result == :blotted(:captured)) == (@place(order.piece) is none)
+  claim if result is :blotted(hindrance) and hindrance != :captured {
+    any step in 1..=order.steps {
+      is_met(self, hindrance, @square_along(order, step))
+        and not is_step_clear(self, order, step)
+        and every earlier in 1..step { is_step_clear(self, order, earlier) }
     }
   }
 
@@ -108,6 +149,14 @@ pub fn Board.obey(edit self, order: Order) {
     }
   }
 
+  // An order never costs its own side a square or gives its rival one, and gains at most a square
+  // for each step.
+  spec side = order.side()
+  claim 0
+    <= squares_held(before, side.rival()) - squares_held(self, side.rival())
+    <= squares_held(self, side) - squares_held(before, side)
+    <= order.steps
+
   match @fate(order) {
     :blotted(_) => return
     :captures(victim) => @places[Int(victim)] = none
@@ -116,6 +165,11 @@ pub fn Board.obey(edit self, order: Order) {
 
   from = @place(order.piece) else panic("a captured piece can't be given a possible order")
   for step in 1..=order.steps {
+    invariant 0
+      <= squares_held(before, side.rival()) - @holders.count(holder => holder == side.rival())
+      <= @holders.count(holder => holder == side) - squares_held(before, side)
+      < step
+
     square =
       square_toward(from, order.direction, step) else panic("a possible order stays in the yard")
     @holders[square] = order.side()
@@ -128,3 +182,6 @@ pub fn Board.after(self, order: Order) -> Board {
   next.obey(order)
   next
 }
+
+// Neither side starts ahead.
+pub proof fn starts_level(yard: Yard, side: Side) { claim Board(yard).score(side) == 3 }

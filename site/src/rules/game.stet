@@ -1,5 +1,5 @@
 // Whose turn it is, who has the quill, and what each side may do to the record.
-import ./board { Board }
+import ./board { Board, squares_held }
 import ./history { History, replayed }
 import ./order { Order, Side, all_orders }
 import ./yard { Yard }
@@ -34,6 +34,10 @@ pub type Game {
   claim 1 <= @loan_left <= loan_turns
 
 pub fn Game.new(yard: Yard) -> Game {
+  claim result.history.yard == yard and result.history.orders.is_empty()
+  claim result.mover == :scribe and result.quill == :goose
+  claim result.loan_left == loan_turns and result.revisions == 0
+
   Game {
     history: History(yard),
     mover: :scribe,
@@ -56,8 +60,9 @@ pub fn Game.is_over(self) -> Bool { @lines_left() == 0 }
 pub fn Game.outcome(self) -> Outcome? {
   claim (result is none) == (@history.orders.size < record_lines)
   claim if result is some(outcome) {
+    final = replayed(@history.yard, @history.orders)
     every side: Side {
-      (outcome == :won(side)) == (@board().score(side) > @board().score(side.rival()))
+      (outcome == :won(side)) == (squares_held(final, side) > squares_held(final, side.rival()))
     }
   }
 
