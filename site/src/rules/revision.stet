@@ -1,5 +1,6 @@
 // One rewritten line, with the old history and the new one side by side.
-import ./history { History }
+import ./board { Board, squares_held }
+import ./history { History, replayed }
 import ./order { Order, Piece, Side }
 
 // How a later line fares in the new history, when that differs from the old.
@@ -22,16 +23,60 @@ pub fn Revision.new(take before: History, line: Size, order: Order) -> Revision 
   Revision { line, before, after }
 }
 
-pub fn Revision.struck(self) -> Order { @before.orders[@line] }
-pub fn Revision.amended(self) -> Order { @after.orders[@line] }
-pub fn Revision.author(self) -> Side { @struck().side() }
+// The claims below are about the written orders alone, replayed from the first line.
+spec fn final_board(history: History) -> Board { replayed(history.yard, history.orders) }
+
+spec fn is_obeyed(history: History, line: Int) -> Bool {
+  0 <= line < history.orders.size
+    and replayed(history.yard, history.orders[..line]).allows(history.orders[line])
+}
+
+spec fn survives(history: History, piece: Piece) -> Bool {
+  final_board(history).place(piece) is not none
+}
+
+// Whether a line below the rewritten one is obeyed in just one of the two histories.
+spec fn undergoes(revision: Revision, line: Int, change: Change) -> Bool {
+  (was, now) = (is_obeyed(revision.before, line), is_obeyed(revision.after, line))
+  line > revision.line and match change {
+    :blotted => was and not now
+    :returned => now and not was
+  }
+}
+
+pub fn Revision.struck(self) -> Order {
+  claim @before.orders == @after.orders.with_item_at(@line, result)
+
+  @before.orders[@line]
+}
+
+pub fn Revision.amended(self) -> Order {
+  claim @after.orders == @before.orders.with_item_at(@line, result)
+
+  @after.orders[@line]
+}
+
+pub fn Revision.author(self) -> Side {
+  claim result == @before.orders[@line].piece.side
+
+  @struck().side()
+}
 
 // How much the revision adds to its author's lead, by the end of the record.
 pub fn Revision.swing(self) -> Int {
+  spec was = final_board(@before)
+  spec now = final_board(@after)
+  spec side = @author()
+  spec gained = squares_held(now, side) - squares_held(was, side)
+  spec conceded = squares_held(now, side.rival()) - squares_held(was, side.rival())
+  claim result == gained - conceded
+
   @after.board().lead(@author()) - @before.board().lead(@author())
 }
 
 pub fn Revision.change_at(self, line: Size) -> Change? {
+  claim every change: Change { (result == change) == undergoes(self, line, change) }
+
   if line <= @line or line >= @after.size() { return none }
   match (@before.fate(line).is_blotted(), @after.fate(line).is_blotted()) {
     (false, true) => :blotted
@@ -42,16 +87,38 @@ pub fn Revision.change_at(self, line: Size) -> Change? {
 
 // How many later lines undergo a change.
 pub fn Revision.count(self, change: Change) -> Int {
+  claim result == range_list(0, @before.orders.size).count(line => undergoes(self, line, change))
+
   List.filled_by(@after.size(), line => @change_at(line)).count(found => found == change)
 }
 
 // The pieces that are captured by the end of the new history, but weren't in the old.
-pub fn Revision.pieces_lost(self) -> List<Piece> { missing_from(@after, @before) }
+pub fn Revision.pieces_lost(self) -> List<Piece> {
+  claim result
+    == Piece.all.filter(piece => survives(@before, piece) and not survives(@after, piece))
 
-pub fn Revision.pieces_saved(self) -> List<Piece> { missing_from(@before, @after) }
+  missing_from(@after, @before)
+}
+
+pub fn Revision.pieces_saved(self) -> List<Piece> {
+  claim result
+    == Piece.all.filter(piece => survives(@after, piece) and not survives(@before, piece))
+
+  missing_from(@before, @after)
+}
 
 fn missing_from(history: History, other: History) -> List<Piece> {
   Piece.all.filter(
     piece => history.board().place(piece) is none and other.board().place(piece) is not none
   )
+}
+
+// Taking a revision back returns exactly what it cost, so no figure can lean toward either history.
+pub proof fn undoing_mirrors_it(revision: Revision, line: Size) {
+  require revision.amended().side() == revision.author()
+
+  spec undoing = Revision(revision.after, revision.line, revision.struck())
+  claim undoing.swing() == -revision.swing()
+  claim (undoing.change_at(line) == :returned) == (revision.change_at(line) == :blotted)
+  claim undoing.pieces_saved() == revision.pieces_lost()
 }

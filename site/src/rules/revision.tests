@@ -30,3 +30,11 @@ test "a second revision can bring back what the first blotted" {
   expect changes(rescue) == [none, none, none, none, :returned]
   expect rescue.swing() == -4 and rescue.pieces_saved() == [:blue] and rescue.pieces_lost() == []
 }
+
+test "only later lines are counted, even if the rewritten one had been blotted" {
+  ambush = Revision(march(), 1, order("gold 1 west"))
+  revision = Revision(ambush.after, 4, order("plum 1 east"))
+  expect revision.before.fate(4).is_blotted() and not revision.after.fate(4).is_blotted()
+  expect revision.count(:returned) == 0 and revision.change_at(5) is none
+  expect revision.author() == :scribe and revision.swing() == 1
+}
