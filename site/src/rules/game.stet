@@ -221,3 +221,13 @@ pub proof fn never_deadlocks(game: Game) {
     direction: :north,
   }))
 }
+
+// Saved games and the search go by `after`, so it has to be `play` and nothing more.
+pub fn after_is_play(take game: Game, turn: Turn) -> Bool {
+  require game.allows(turn)
+  claim succeeds and result
+
+  expected = game.after(turn)
+  game.play(turn)
+  game == expected
+}
