@@ -3,6 +3,7 @@
 import random
 import ./board { Board }
 import ./game { Game, Turn, never_deadlocks }
+import ./minimax { board_standing, standing, true_worth }
 import ./order { Piece, Side }
 
 // Worth is counted in tenths of a square.
@@ -33,6 +34,19 @@ pub fn survey(game: Game, depth: Depth, seed: Int) -> Survey {
     every turn: Turn { turn is :write(_) or not game.allows(turn) }
   }
 
+  // Each finding has its true worth, and no other turn of its kind is worth more.
+  claim every turn: Turn {
+    if game.allows(turn) {
+      found = if turn is :write(_) { result.best_order } else { result.best_revision }
+      found is some(best)
+        and best.worth == true_worth(game, best.turn, depth)
+        and true_worth(game, turn, depth) <= best.worth
+    }
+  }
+
+  claim result.order_count == game.turns().count(turn => turn is :write(_))
+  claim result.revision_count == game.turns().count(turn => turn is :revise(_, _))
+
   proof never_deadlocks(game)
   var turns = game.turns(), rng = random.new(seed)
   rng.shuffle(edit turns)
@@ -60,8 +74,13 @@ pub fn Survey.choice(self, vanity: Int = 0) -> Turn? {
 }
 
 fn best_of(game: Game, turns: [Turn], depth: Depth) -> Finding? {
+  proved require every turn in turns { game.allows(turn) }
   claim (result is none) == turns.is_empty()
-  claim if result is some(best) { turns.has(best.turn) }
+  claim if result is some(best) {
+    turns.has(best.turn)
+      and best.worth == true_worth(game, best.turn, depth)
+      and every turn in turns { true_worth(game, turn, depth) <= best.worth }
+  }
 
   var best: Finding? = none
   for turn in turns {
@@ -76,13 +95,33 @@ fn best_of(game: Game, turns: [Turn], depth: Depth) -> Finding? {
 // What a turn is worth to the side that takes it, if both sides then play their best. This is an
 // alpha-beta search, so it's only exact between `floor` and `ceiling`.
 fn turn_worth(game: Game, turn: Turn, depth: Depth, floor: Int, ceiling: Int) -> Int {
+  proved require game.allows(turn) and floor < ceiling
+  spec exact = true_worth(game, turn, depth)
+  claim if exact <= floor {
+    result <= floor
+  } else if exact >= ceiling {
+    result >= ceiling
+  } else {
+    result == exact
+  }
+
   if depth == 1 or ends_game(game, turn) { return worth_at_a_glance(game, turn) }
 
   next = game.after(turn)
+  proof never_deadlocks(next)
   var replies = next.turns()
   if depth > 2 { replies = most_promising_first(next, replies) }
+
+  // The turn is worth what the rival's best reply leaves of it.
+  prove every reply in replies { exact <= -true_worth(next, reply, depth - 1) }
+  prove any reply in replies { exact == -true_worth(next, reply, depth - 1) }
+
   var worth = ceiling
-  for reply in replies {
+  for at, reply in replies {
+    invariant floor < worth <= ceiling
+    invariant every earlier in replies[..at] { worth <= -true_worth(next, earlier, depth - 1) }
+    invariant worth == ceiling or exact <= worth
+
     worth = min(worth, -turn_worth(next, reply, depth - 1, -worth, -floor))
     if worth <= floor { break }
   }
@@ -91,6 +130,9 @@ fn turn_worth(game: Game, turn: Turn, depth: Depth, floor: Int, ceiling: Int) ->
 }
 
 fn most_promising_first(game: Game, turns: [Turn]) -> List<Turn> {
+  proved require every turn in turns { game.allows(turn) }
+  claim every turn: Turn { result.has(turn) == turns.has(turn) }
+
   findings = turns.map(turn => Finding { turn, worth: worth_at_a_glance(game, turn) })
   findings.sorted_by(finding => -finding.worth).map(finding => finding.turn)
 }
@@ -98,12 +140,17 @@ fn most_promising_first(game: Game, turns: [Turn]) -> List<Turn> {
 fn ends_game(game: Game, turn: Turn) -> Bool { turn is :write(_) and game.lines_left() == 1 }
 
 fn worth_at_a_glance(game: Game, turn: Turn) -> Int {
+  proved require game.allows(turn)
+  claim result == standing(game.after(turn), game.mover)
+
   lines_left = game.lines_left() - if turn is :write(_) { 1 } else { 0 }
   board_worth(game.board_after(turn), game.mover, lines_left)
 }
 
 // A piece is worth less as the lines in which to use it run out.
 fn board_worth(board: Board, side: Side, lines_left: Int) -> Int {
+  claim result == board_standing(board, side, lines_left)
+
   lead = board.lead(side)
   if lines_left == 0 {
     return lead.clamp(-1, 1) * victory_worth + lead * square_worth

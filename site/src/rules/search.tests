@@ -43,6 +43,29 @@ test "the search agrees with plain minimax at every stage of a game" {
   }
 }
 
+// Games that are picked at random soon run out of ink, so this one mostly writes.
+fn endgame(seed: Int, lines_left: Int) -> Game {
+  var game = Game(Yard.all[seed % 3]), rng = random.new(seed)
+  while game.lines_left() > lines_left {
+    may_revise = rng.below(4) == 0
+    turns = game.turns().filter(next => may_revise or next is :write(_))
+    game = game.after(turns[rng.below(turns.size)])
+  }
+
+  game
+}
+
+test "the search agrees with plain minimax when the quill is used in the last lines" {
+  set_time_limit(2m)
+  for lines_left in 1..=2 {
+    games = List
+      .filled_by(12, seed => endgame(seed, lines_left))
+      .filter(game => game.turns().any(next => next is :revise(_, _)))
+    expect games.size >= 3
+    for game in games { expect_plain_answers(game, 2) }
+  }
+}
+
 test "a revision is judged by where the whole record ends, and not by its own line" {
   // Line 2 can't capture anything itself. But if it puts gold on the scribe's column, then line 4
   // lands on blue, which blots line 5.
