@@ -23,6 +23,13 @@ spec fn survivors(board: Board, side: Side) -> Int {
 pub spec fn standing(game: Game, side: Side) -> Int {
   claim -20_000 < result < 20_000
 
+  // No lead and no number of pieces comes near to a win, or makes up for a loss.
+  claim if game.outcome() is some(:won(winner)) {
+    if winner == side { result > 10_000 } else { result < -10_000 }
+  } else {
+    -1000 < result < 1000
+  }
+
   orders = game.history.orders
   board_standing(replayed(game.history.yard, orders), side, record_lines - orders.size)
 }
@@ -47,4 +54,23 @@ pub spec fn greatest_worth(game: Game, turns: [Turn], depth: Int) -> Int {
 
   last = turns.last() else return -20_000
   max(greatest_worth(game, turns[..turns.size - 1], depth), true_worth(game, last, depth))
+}
+
+// There's nothing to look ahead to after the last line.
+pub proof fn last_line_is_final(game: Game, turn: Turn, depth: Int) {
+  claim if game.allows(turn) and game.after(turn).is_over() {
+    true_worth(game, turn, depth) == standing(game.after(turn), game.mover)
+  }
+}
+
+// A turn that's worth as much as a win doesn't lose, either at once or to the rival's reply.
+pub proof fn winning_worth_is_safe(game: Game, turn: Turn, depth: Int, reply: Turn) {
+  require game.allows(turn) and true_worth(game, turn, depth) > 1000
+
+  spec next = game.after(turn)
+  claim not next.is_over() or next.outcome() == :won(game.mover)
+  claim not next.allows(reply) or next.after(reply).outcome() != :won(next.mover)
+
+  last_line_is_final(game, turn, depth)
+  last_line_is_final(next, reply, depth - 1)
 }

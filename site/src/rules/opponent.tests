@@ -15,3 +15,18 @@ test "each older bird looks a turn further ahead" {
     == [search.survey(fork(), 1, 0), search.survey(fork(), 2, 0), search.survey(fork(), 3, 0)]
   expect surveys[0] != surveys[1] and surveys[1] != surveys[2]
 }
+
+test "only the goose gives up a square for the pleasure of revising" {
+  game = game_after(:rickyard, ["gray 1 north", "white 1 west", "gray 2 north"])
+  found = search.survey(game, 2, 0)
+  expect (found.best_order?.worth, found.best_revision?.worth) == (some(-20), some(-30))
+  expect Opponent.all.map(bird => bird.decide(game, 0)?.turn is some(:revise(_, _)))
+    == [false, true, false]
+}
+
+test "the goose won't give up three squares to revise" {
+  game = game_after(:rickyard, ["gray 2 north", "white 3 south", "gray 1 east"])
+  found = search.survey(game, 2, 0)
+  expect (found.best_order?.worth, found.best_revision?.worth) == (some(-10), some(-40))
+  expect Opponent.goose.decide(game, each(0..5))?.turn is some(:write(_))
+}

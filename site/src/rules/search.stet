@@ -65,6 +65,11 @@ pub fn Survey.choice(self, vanity: Int = 0) -> Turn? {
   claim (result is none) == (@best_order is none)
   claim result is none or result == @best_order?.turn or result == @best_revision?.turn
 
+  // A tie goes to the new order.
+  claim if @best_order is some(order) and @best_revision is some(revision) {
+    result == if revision.worth - order.worth > -vanity { revision.turn } else { order.turn }
+  }
+
   order = try @best_order
   if @best_revision is some(revision) and revision.worth + vanity > order.worth {
     return revision.turn
