@@ -35,6 +35,10 @@ spec fn are_revisions_in(revisions: [Revision], yard: Yard, turns: [Turn]) -> Bo
 
 // Takes the turns again from the start. It's none if any of them breaks the rules.
 pub fn Diary.story(self) -> Story? {
+  // A saved diary that crashed the page would crash it again at every reload.
+  claim terminates
+  claim never panics
+
   claim result?.game == played(@yard, @turns)
   claim if result is some(story) { are_revisions_in(story.revisions, @yard, @turns) }
   claim if result is some(story) { story.revisions.size == story.game.revisions }
@@ -55,6 +59,8 @@ pub fn Diary.story(self) -> Story? {
 // Adds a turn that was chosen with `seen` in view. Returns false if it isn't allowed, or if the
 // game has moved on since, as it can in another tab.
 pub fn Diary.add(edit self, turn: Turn, seen: Diary) -> Bool {
+  claim never panics
+
   spec before = old self
   claim result == (before == seen and played(@yard, before.turns + [turn]) is not none)
   claim @yard == before.yard and @opponent == before.opponent
@@ -70,6 +76,7 @@ pub fn Diary.add(edit self, turn: Turn, seen: Diary) -> Bool {
 
 // Saved text may have been edited by hand, so it's only trusted if it's a game by the rules.
 pub fn read(text: Str) -> Diary? {
+  claim never panics
   claim if json.try_decode<Diary>(text) is some(diary)
       and played(diary.yard, diary.turns) is not none {
     result == diary

@@ -19,6 +19,10 @@ spec fn appeal(bird: Opponent, game: Game, turn: Turn) -> Int {
 }
 
 pub fn Opponent.decide(self, game: Game, seed: Int) -> Decision? {
+  // The game would wait forever for a goose that crashed or never finished thinking.
+  claim terminates
+  claim never panics except ["deep recursion"]
+
   claim (result is none) == game.is_over()
   claim if result is some(decision) { game.allows(decision.turn) }
   claim if result is some(decision) {

@@ -24,6 +24,8 @@ pub data Survey {
 
 // Weighs every turn that the mover may take, looking `depth` turns ahead. The seed breaks ties.
 pub fn survey(game: Game, depth: Depth, seed: Int) -> Survey {
+  claim terminates
+  claim never panics except ["deep recursion"]
   claim (result.best_order is none) == game.is_over()
   claim if result.best_order is some(best) { best.turn is :write(_) and game.allows(best.turn) }
   claim if result.best_revision is some(best) {
@@ -100,7 +102,10 @@ fn best_of(game: Game, turns: [Turn], depth: Depth) -> Finding? {
 // What a turn is worth to the side that takes it, if both sides then play their best. This is an
 // alpha-beta search, so it's only exact between `floor` and `ceiling`.
 fn turn_worth(game: Game, turn: Turn, depth: Depth, floor: Int, ceiling: Int) -> Int {
-  proved require game.allows(turn) and floor < ceiling
+  proved require game.allows(turn)
+  proved require -beyond_any_worth <= floor < ceiling <= beyond_any_worth
+  claim -beyond_any_worth <= result <= beyond_any_worth
+
   spec exact = true_worth(game, turn, depth)
   claim if exact <= floor {
     result <= floor
