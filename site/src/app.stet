@@ -1,6 +1,7 @@
 import ./state/comparison
 import ./state/keys
 import ./state/owl
+import ./state/session
 import ./views/counsel { Counsel }
 import ./views/heckler { Heckler }
 import ./views/histories { Histories }
@@ -10,6 +11,9 @@ import ./views/primer { Primer, RulesDialog }
 import ./views/prompt { Prompt }
 import ./views/record { Record }
 import ./views/scoreboard { Scoreboard }
+
+// Nothing is saved but a turn, which `Diary.add` has to accept, or a fresh game.
+claim never uses Storage.set except [session.play, session.start]
 
 type Dialog = rules | new_game
 

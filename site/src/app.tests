@@ -3,6 +3,7 @@ import ./pages {
   ambush, before_ambush, blotted_lines, holdings, open_game, pacing, place_of, quill, scores,
   status, storage_key, written_orders,
 }
+import ./rules/opponent { Opponent }
 
 with test_tabs
 
@@ -139,6 +140,20 @@ test "a new game takes the opponent and yard that were chosen, and keeps them" {
   tab.reload()
   expect written_orders(tab) == [] and tab.count(css("#yard .trunk")) == 4
   expect tab.texts(css(".effort b")) == ["The Old Gander"] and tab.is_visible("How It Goes")
+}
+
+test "the page plays the bird that was chosen" {
+  // Each bird has one best turn here, whatever breaks its ties, and no two agree.
+  (bird, line, answer) = each(
+    (Opponent.gosling, 3, "Gold piece, three steps south."),
+    (Opponent.goose, 1, "Gold piece, three steps south."),
+    (Opponent.gander, 3, "White piece, two steps south."),
+  )
+  tab = open_game(["plum 1 east", "white 1 west"], opponent: bird)
+  tab.click("Gray piece")
+  tab.click("Gray piece, one step east")
+  wait(1s)
+  expect written_orders(tab).size == max(3, line + 1) and written_orders(tab)[line] == answer
 }
 
 test "leaving a dialog changes nothing" {

@@ -17,6 +17,14 @@ test "the owl finds a capture, and showing it doesn't play it" {
   expect written_orders(tab).size == 3 and tab.count(css(".counsel")) == 0
 }
 
+test "the owl weighs the goose's reply, and looks no further" {
+  // Three steps east would take the most squares now. Looking three turns ahead, plum goes west.
+  tab = open_game(["blue 3 north", "gold 3 south"])
+  tab.click("Ask the owl")
+  wait(1s)
+  expect tab.texts(css(".suggestion i")) == ["Blue piece, two steps east"]
+}
+
 test "the owl's revision opens as a draft that comes out as promised" {
   tab = open_game(ambush)
   tab.click("Ask the owl")

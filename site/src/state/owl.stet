@@ -1,9 +1,9 @@
 // The owl runs the goose's search for the scribe, and gives its counsel.
-import worker
 import ../rules/game { Game, Turn }
 import ../rules/search { Survey }
 import ./hand
 import ./session
+import ./thinking
 
 // The owl looks as far as the goose's reply.
 const depth = 2
@@ -30,7 +30,7 @@ pub action consult() {
   restart if running
 
   game = session.game
-  survey = await worker.run(() => search.survey(game, depth, 0)) else search.survey(game, depth, 0)
+  survey = await thinking.aside(() => search.survey(game, depth, 0))
   @answer = (game, survey)
 }
 

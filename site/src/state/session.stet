@@ -1,11 +1,11 @@
 // The game in progress, which is saved after every turn, and the goose who plays it.
 import storage
-import worker
 import ../rules/diary { Diary }
 import ../rules/game { Turn }
 import ../rules/opponent { Opponent }
 import ../rules/search { Survey }
 import ../rules/yard { Yard }
+import ./thinking
 
 const goose_pause = 900ms
 const rewind_pause = 1300ms
@@ -77,9 +77,7 @@ task goose_plays {
 
   await sleep(goose_pause)
   (position, bird, seed) = (@game, @opponent, Random.below(1_000_000))
-
-  // If a worker can't be started, the goose thinks on the page's own thread.
-  decision = await worker.run(() => bird.decide(position, seed)) else bird.decide(position, seed)
+  decision = await thinking.aside(() => bird.decide(position, seed))
   made = decision else return
   @goose_survey = made.survey
   play(made.turn)
