@@ -1,7 +1,7 @@
 import test_tabs { css, open_tab, wait }
 import ./pages {
-  ambush, before_ambush, blotted_lines, holdings, open_game, pacing, place_of, quill, scores,
-  status, storage_key, written_orders,
+  ambush, before_ambush, blotted_lines, holdings, open_game, pacing, place_of, quill, save_game,
+  scores, status, storage_key, written_orders,
 }
 import ./rules/opponent { Opponent }
 
@@ -156,6 +156,35 @@ test "the page plays the bird that was chosen" {
   expect written_orders(tab).size == max(3, line + 1) and written_orders(tab)[line] == answer
 }
 
+test "another game starts with the same bird and yard, unless they're changed" {
+  tab = open_game(pacing(20), opponent: :gander, yard: :orchard)
+  tab.click("Play again")
+  expect written_orders(tab) == [] and tab.count(css("#yard .trunk")) == 4
+  expect tab.texts(css(".effort b")) == ["The Old Gander"]
+  tab.click("New game")
+  expect tab.is_checked("The Old Gander") and tab.is_checked("The Orchard")
+}
+
+test "a new bird isn't credited with the old one's search" {
+  tab = open_game(pacing(1))
+  wait(1s)
+  expect tab.texts(css(".effort")) == ["The Gosling last weighed 12 orders."]
+  for choice in ["New game", "The Goose", "Begin"] { tab.click(choice) }
+  expect tab.texts(css(".effort")) == ["The Goose. Expects your reply, but can’t resist a quill."]
+}
+
+test "a turn that was thought out for one game is never played in another" {
+  // The goose pauses for 900 ms, and then searches for 10. The gosling's answer is legal in the
+  // second game too, but the gander has a better one.
+  turns = ["plum 1 east", "white 1 west", "gray 1 east"]
+  tab = open_game(turns)
+  wait(905ms)
+  expect written_orders(tab).size == 3
+  save_game(tab, turns, opponent: :gander)
+  wait(2s)
+  expect written_orders(tab)[3..] == ["White piece, two steps south."]
+}
+
 test "leaving a dialog changes nothing" {
   tab = open_game(ambush)
   tab.click("New game")
@@ -210,6 +239,19 @@ test "each turn begins with what the goose did, and warns of a last chance" {
     .ends_with("The next line ends the game.")
 }
 
+test "the scribe isn't urged to use the goose's quill, or one that has no ink" {
+  gooses = open_game(pacing(4))
+  expect quill(gooses) == "Goose’s quill, 1 turn left"
+  expect status(gooses) == "Your turn. The goose wrote “White piece, one step north.”"
+
+  // After six revisions, seven more lines bring the scribe's loan to its last turn.
+  quarrel = [2, 1, 2].flat_map(steps => ["2: white {steps} south", "1: gray {steps} north"])
+  turns = pacing(3) + quarrel.map(words => words[..]) + pacing(10)[3..]
+  dry = open_game(turns)
+  expect quill(dry) == "The ink has run dry" and not dry.is_visible("Take up the quill")
+  expect status(dry) == "Your turn. The goose wrote “White piece, one step south.”"
+}
+
 test "a trail shows the latest order, or the one that's being pointed at" {
   tab = open_game(["blue 1 east", "gold 2 south"])
   expect tab.attribute(css("#yard .trail.goose"), "transform") == "translate(350 50) rotate(180)"
@@ -224,4 +266,12 @@ test "the obstacles are drawn where the rules have them" {
   for place in ["150 250", "450 350"] {
     expect tab.count(css("#yard [transform='translate({place})'] .hay")) == 1
   }
+}
+
+test "each letter of the compass is on the side that its orders go toward" {
+  tab = open_tab("/")
+  letters = ["300 -18", "618 300", "300 618", "-18 300"].flat_map(
+    place => tab.texts(css("#yard .compass[transform='translate({place})']"))
+  )
+  expect letters == ["N", "E", "S", "W"]
 }
