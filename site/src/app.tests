@@ -1,7 +1,7 @@
 import test_tabs { css, open_tab, wait }
 import ./pages {
-  ambush, before_ambush, blotted_lines, holdings, open_game, pacing, place_of, quill, save_game,
-  scores, status, storage_key, written_orders,
+  ambush, before_ambush, blotted_lines, holdings, open_game, pacing, place_of, quill, rout,
+  save_game, scores, status, storage_key, written_orders,
 }
 import ./rules/opponent { Opponent }
 
@@ -109,10 +109,7 @@ test "the twentieth line ends the game, and the side with more squares wins" {
 }
 
 test "a scribe with no pieces left fills the line with a blotted order" {
-  tab = open_game([
-    "gray 1 east", "gold 3 south", "blue 1 east", "gold 2 south", "plum 1 east", "gold 2 west",
-    "plum 3 north", "white 2 south",
-  ])
+  tab = open_game(rout)
   expect status(tab).starts_with("No order of yours is possible.")
   tab.click("Write a hopeless order")
   expect blotted_lines(tab) == ["9"] and not tab.is_visible("Write a hopeless order")

@@ -1,5 +1,5 @@
 import test_tabs { css, wait }
-import ./pages { ambush, open_game, scores, written_orders }
+import ./pages { ambush, open_game, pacing, rout, scores, written_orders }
 
 with test_tabs
 
@@ -38,6 +38,42 @@ test "the owl's revision opens as a draft that comes out as promised" {
   tab.click("Skip the replay")
   [yours, theirs] = scores(tab) else panic("there are two scores")
   expect "you {yours}, goose {theirs}" == promised
+}
+
+test "the owl calls just the better of its order and its revision the wisest" {
+  // Blue could have captured gold at line 3, before gold captured it.
+  tab = open_game(ambush)
+  tab.click("Ask the owl")
+  wait(1s)
+  expect tab.texts(css(".suggestion .kind")) == ["Write", "Rewrite line 3 (wisest)"]
+  expect tab.texts(css(".favored > *"))[1..] == ["you 8, goose 3", "Blue piece, three steps north"]
+
+  quiet = open_game(pacing(6))
+  quiet.click("Ask the owl")
+  wait(1s)
+  expect quiet.texts(css(".favored .kind")) == ["Write (wisest)"]
+  expect quiet.count(css(".suggestion")) == 2
+}
+
+test "the owl offers a scribe with no pieces a revision, or else nothing" {
+  tab = open_game(rout)
+  tab.click("Ask the owl")
+  wait(1s)
+  expect tab.texts(css(".suggestion .kind")) == ["Rewrite line 1 (wisest)"]
+
+  unarmed = open_game(rout + ["gray 1 north", "red 1 south", "gray 1 north", "red 1 north"])
+  expect unarmed.is_visible("Write a hopeless order") and not unarmed.is_visible("Ask the owl")
+}
+
+test "the owl's new order is written as a new line, even if a draft was open" {
+  tab = open_game(ambush)
+  tab.click("Ask the owl")
+  wait(1s)
+  tab.click(css(".suggestion:last-child"))
+  tab.click(css(".suggestion:not(.favored)"))
+  tab.press("enter")
+  expect written_orders(tab)[5..] == ["Gray piece, three steps north."]
+  expect written_orders(tab)[2] == "Gray piece, one step north."
 }
 
 test "counsel that arrives after the scribe has moved is never shown" {

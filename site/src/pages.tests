@@ -75,3 +75,9 @@ pub const ambush: List<Str> = [
 pub const before_ambush: List<Str> = [
   "blue 2 north", "gold 1 south", "plum 1 east", "gold 3 south", "blue 3 north",
 ]
+
+// The scribe has lost every piece, but has the quill for two more turns.
+pub const rout: List<Str> = [
+  "gray 1 east", "gold 3 south", "blue 1 east", "gold 2 south", "plum 1 east", "gold 2 west",
+  "plum 3 north", "white 2 south",
+]
