@@ -1,8 +1,8 @@
 // Plays whole games on the page, and checks the drawn yard against the words of the drawn record.
 // The model here shares no code with the rules.
-import test_tabs { BrowserTab, becomes_true, css, open_tab, wait }
+import test_tabs { BrowserTab, css, open_tab, wait }
 import ./pages {
-  ambush, before_ambush, blotted_lines, holdings, open_game, pacing, scores, written_orders,
+  ambush, before_ambush, blotted_lines, holdings, open_game, pacing, scores, status, written_orders,
 }
 
 with test_tabs
@@ -68,52 +68,102 @@ fn replay(sentences: [Text], obstacles: [(Int, Int)]) -> Model {
   model
 }
 
+fn Model.score(self, side: Str) -> Int { @rows.sum(row => row.count(held => held == side)) }
+
+fn date(tab: BrowserTab) -> Text { tab.texts(css(".date")).join("") }
+
+// How many lines of the record the yard says that it's showing.
+fn lines_shown(tab: BrowserTab) -> Int {
+  label = date(tab)
+  if label.is_empty() { return written_orders(tab).size }
+  (words, some(digits)) = label.cut_last(' ') else panic("no line in {label}")
+  line = digits.to_int() else panic("no line in {label}")
+  match words {
+    "The yard before line" | "Back to line" => line - 1
+    "Replaying line" => line
+    else => panic("not a date: {label}")
+  }
+}
+
 fn expect_yard_matches_record(tab: BrowserTab, obstacles: [(Int, Int)]) {
-  model = replay(written_orders(tab), obstacles)
-  rows = model.rows.map(row => row.join(""))
-  expect holdings(tab) == rows and blotted_lines(tab) == model.blotted
+  count = lines_shown(tab)
+  model = replay(written_orders(tab)[..count], obstacles)
+  expect holdings(tab) == model.rows.map(row => row.join(""))
+  expect tab.texts(css("#record .blotted:nth-child(-n + {count}) .line-number")) == model.blotted
   expect tab.texts(css("#yard .piece")).sorted()
     == model.places.keys().map(name => name.lower_ascii()).sorted()
-  expect scores(tab)
-    == ["s", "g"].map(side => "{model.rows.sum(row => row.count(held => held == side))}")
+
+  (yours, theirs) = (model.score("s"), model.score("g"))
+  expect scores(tab) == ["{yours}", "{theirs}"]
+  expect tab.name_of(css("#yard .farmyard")) == "The yard: you {yours}, goose {theirs}"
+}
+
+// Checks the figures that the scribe is given for a draft, against the record that it would
+// replace.
+fn expect_true_preview(tab: BrowserTab, standing: [Text], obstacles: [(Int, Int)]) {
+  (was, now) = (replay(standing, obstacles), replay(written_orders(tab), obstacles))
+  expect blotted_lines(tab) == now.blotted
+  expect status(tab).contains("You’d hold {now.score("s")} to the goose’s {now.score("g")},")
+
+  swing = now.score("s") - now.score("g") - (was.score("s") - was.score("g"))
+  label = tab.texts(css(".target[aria-pressed=true]")).join("")
+  expect label.replace("−", "-").to_int() == swing
 }
 
 // Takes the owl's revision whenever there is one, so that the record changes as much as it can.
-fn take_turn(tab: BrowserTab) {
+fn take_turn(tab: BrowserTab, obstacles: [(Int, Int)]) {
   if not tab.is_visible("Ask the owl") { return tab.click("Write a hopeless order") }
+  standing = written_orders(tab)
   tab.click("Ask the owl")
   wait(100ms)
   tab.click(css(".suggestion:last-child"))
-  if tab.is_visible("Rewrite history") { tab.click("Rewrite history") } else { tab.press("enter") }
+  if not tab.is_visible("Rewrite history") { return tab.press("enter") }
+  expect_yard_matches_record(tab, obstacles)
+  expect_true_preview(tab, standing, obstacles)
+  tab.click("Rewrite history")
 }
 
 // One of these shows once the goose has answered and any replay has finished.
 const turn_buttons: List<Str> = ["Ask the owl", "Write a hopeless order", "Play again"]
 
+// Checks the yard at each line of any replay, and when it's the scribe's turn again.
+fn watch_round(tab: BrowserTab, obstacles: [(Int, Int)]) {
+  var last_date = ""
+  for _ in 0..60 {
+    is_over = turn_buttons.any(label => tab.is_visible(label))
+    if is_over or date(tab) != last_date { expect_yard_matches_record(tab, obstacles) }
+    if is_over { return }
+    last_date = date(tab)
+    wait(500ms)
+  }
+
+  panic("the round took over 30 seconds")
+}
+
 fn play_out(opponent: Str, yard: Str, obstacles: [(Int, Int)]) {
   tab = open_tab("/")
   for choice in ["New game", opponent, yard, "Begin"] { tab.click(choice) }
   while not tab.is_visible("Play again") {
-    take_turn(tab)
-    expect becomes_true(30s, () => turn_buttons.any(label => tab.is_visible(label)))
-    expect_yard_matches_record(tab, obstacles)
+    take_turn(tab, obstacles)
+    watch_round(tab, obstacles)
+    expect date(tab) == ""
   }
 
   expect written_orders(tab).size == 20 and tab.count(css(".drops .spent")) >= 3
 }
 
 test "the yard is the replay of the record, all through a game with the gosling" {
-  set_time_limit(2m)
+  set_time_limit(3m)
   play_out("The Gosling", "The Millpond", [(2, 2), (3, 2), (2, 3), (3, 3)])
 }
 
 test "the yard is the replay of the record, all through a game with the goose" {
-  set_time_limit(2m)
+  set_time_limit(3m)
   play_out("The Goose", "The Orchard", [(2, 1), (4, 2), (1, 3), (3, 4)])
 }
 
 test "the yard is the replay of the record, all through a game with the gander" {
-  set_time_limit(2m)
+  set_time_limit(3m)
   play_out("The Old Gander", "The Rickyard", [(1, 2), (4, 3)])
 }
 
