@@ -1,5 +1,5 @@
-import test_tabs { BrowserTab, css }
-import ./pages { ambush, holdings, open_game }
+import test_tabs { BrowserTab, css, wait }
+import ./pages { ambush, holdings, open_game, save_game }
 
 with test_tabs
 
@@ -59,4 +59,21 @@ test "a draft is compared with the record as it stands, and earlier revisions ca
   expect tallies(tab) == ["you 9, goose 7", "you 5, goose 7"]
   tab.click("II")
   expect tallies(tab) == ["you 5, goose 7", "you 8, goose 7"]
+}
+
+test "each history's trail starts where its piece stood before that line" {
+  tab = open_game(ambush)
+  tab.type("Lines replayed", "4")
+  expect tab.attribute(css("#old .trail"), "transform") == "translate(350 150) rotate(180)"
+  expect tab.attribute(css("#new .trail"), "transform") == "translate(250 50) rotate(180)"
+}
+
+test "a new revision is shown in place of an earlier one that was looked up" {
+  turns = ambush + ["1: blue 1 east", "2: red 1 west"]
+  tab = open_game(turns)
+  tab.click("I")
+  expect summary(tab).starts_with("The goose rewrote line 2:")
+  save_game(tab, turns + ["3: gray 2 north"])
+  wait(100ms)
+  expect summary(tab).starts_with("You rewrote line 3:")
 }

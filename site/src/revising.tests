@@ -142,3 +142,19 @@ test "a line that's been rewritten twice shows what it last said" {
   expect tab.texts(css("#record del"))
     == ["Blue piece, two steps north.", "Gold piece, one step west."]
 }
+
+test "a draft marks the captures that were possible at its own line" {
+  tab = open_game(ambush)
+  tab.click("Revise line 3")
+  tab.click("Blue piece")
+  expect tab.name_of(css(".target.capture")) == "Blue piece, three steps north"
+}
+
+test "a blotted line that's rewritten loses its blot before the replay reaches it" {
+  tab = open_game(ambush)
+  tab.click("Revise line 5")
+  expect blotted_lines(tab) == ["5"]
+  tab.click("Gray piece, one step north")
+  tab.click("Rewrite history")
+  expect tab.is_visible("Back to line 5") and blotted_lines(tab) == []
+}
