@@ -9,12 +9,21 @@ import ./rules/yard { Yard }
 pub const storage_key = "goose-history"
 
 // A page that's already open takes this for another tab's save.
-pub fn save_game(tab: BrowserTab, turns: [Str], opponent: Opponent = :gosling, yard: Yard = :rickyard) {
+pub fn save_game(
+  tab: BrowserTab,
+  turns: [Str],
+  opponent: Opponent = :gosling,
+  yard: Yard = :rickyard,
+) {
   diary = Diary { yard, opponent, turns: turns.map(words => turn(words)) }
   tab.store(:local, storage_key, json.encode(diary))
 }
 
-pub fn open_game(turns: [Str], opponent: Opponent = :gosling, yard: Yard = :rickyard) -> BrowserTab {
+pub fn open_game(
+  turns: [Str],
+  opponent: Opponent = :gosling,
+  yard: Yard = :rickyard,
+) -> BrowserTab {
   tab = open_blank_tab()
   save_game(tab, turns, opponent: opponent, yard: yard)
   tab.visit("/")

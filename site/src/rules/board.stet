@@ -170,6 +170,12 @@ pub fn Board.obey(edit self, order: Order) {
       <= @holders.count(holder => holder == side) - squares_held(before, side)
       < step
 
+    // The squares that have been stepped on so far have changed hands.
+    invariant every square: Square {
+      is_walked_on = any taken in 1..step { before.square_along(order, taken) == square }
+      @holders[square] == if is_walked_on { some(side) } else { before.holders[square] }
+    }
+
     square =
       square_toward(from, order.direction, step) else panic("a possible order stays in the yard")
     @holders[square] = order.side()

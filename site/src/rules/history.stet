@@ -70,7 +70,13 @@ pub fn History.board_if_rewritten(self, line: Size, order: Order) -> Board {
   claim result == replayed(@yard, @orders.with_item_at(line, order))
 
   var board = @boards[line].after(order)
-  for later in line + 1..@orders.size { board.obey(@orders[later]) }
+  for later in line + 1..@orders.size {
+    // The board is the replay of the amended record so far.
+    invariant board == replayed(@yard, @orders.with_item_at(line, order)[..later])
+
+    board.obey(@orders[later])
+  }
+
   board
 }
 
