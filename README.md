@@ -38,26 +38,55 @@ Where the brief is silent:
 
 `stet prove` proves these of the code in site/src/rules, for every game and for calls that return.
 
+**The game**
+
+- A game starts with an empty record, three squares each, the scribe to move and the goose holding the quill.
 - A game's board is the replay of its record, after any orders and revisions.
-- An order is blotted exactly when it's impossible on the board that the lines above it lead to. Putting a rewritten line back restores every later line.
+- An order is blotted exactly when it's impossible on the board that the lines above it lead to, and the reason that's given is the first thing in its way. Putting a rewritten line back restores every later line.
 - A blotted order changes nothing. Any other takes just the squares that it steps on, and captures only a piece that it lands on. No two pieces share a square, and nobody holds an obstacle.
-- A turn is accepted exactly when the rules above allow it. A revision changes one line and hands over the quill, an unused quill passes on when its loan ends, and there are never more than six revisions.
+- A turn is accepted exactly when the rules above allow it. A revision changes one line and hands over the quill, an unused quill passes on when its loan ends, and there are never more revisions than there's ink for.
 - Nobody can alter a rival's order or write one in a rival's name. A revision never ends the game, and a game that isn't over always has a legal turn.
-- The list of turns that's given to the search has every legal order and revision, and nothing else. The board that's worked out for a revision is the replay of the whole amended record.
-- The goose always comes up with a turn, and it's a legal one.
+- A score counts each square that a side holds, and the winner is the side with more once the whole record is replayed. No order costs its own side a square, or gains more squares than it has steps.
+
+**A revision's figures**
+
+- Its swing is the change in its author's lead between the ends of the two histories. The later lines that it's said to blot or restore, and the pieces that it's said to cost or save, are exactly those that differ between them. Taking it back reverses all of these.
+
+**The saved game,** from which the page gets its game and its histories
+
+- A diary's game is what comes of playing its turns in order. Each revision is listed once, with the histories from just before and just after it.
+- A turn is added exactly when it's legal and the diary is still the one that the caller saw, and nothing else changes.
+- Saved text is accepted exactly when it decodes to a game by the rules, and such a game reads back as it was written. No saved text makes the reading panic.
+
+**The search**
+
+- It's given every legal order and revision, and nothing else. It finds the best of each and its worth, just as plain minimax would at that depth, judging each board by the replay of the whole amended record. rules/minimax.stet says what a board is worth, and that a win outweighs any lead.
+- Each bird takes a legal turn with the greatest worth at its own depth, once its vanity is added to revisions. It always comes up with one unless the game is over: the search ends, and doesn't panic unless it runs out of stack or memory.
+- A bird that could win with the last line either does so, or revises and leaves the scribe no winning reply.
+
+The compiler also checks that only `session.play` and `session.start` write to the browser's storage.
+
+### Where the proofs stop
+
+- They end at the functions in rules/. That state/ and views/ call the right one with the right values is only tested.
+- The claims take the tables and constants as given: the compass, the homes, the obstacles, the 20 lines, six revisions and three-turn loan, and each bird's depth and vanity. They also share one-line helpers with the code, such as `Board.place` and `Order.side`. Those are only tested.
+- The proofs about the search and about saved text rely on Stet's libraries, parts of which are assumed and not proved.
+- A caller that passes an illegal turn to `Game.after`, or a line that isn't in the record, is stopped by a check at run time.
 
 ## What's only tested
 
-- That the search scores those boards rightly and picks the best. It's compared with plain minimax.
-- The starting position, the compass, the counting of squares and the reason that's given for a blot.
-- Saving, and rebuilding a game from its saved turns, including a damaged save, full storage and two tabs.
-- Everything that's drawn or clicked. Among the page tests are three whole games, in which the drawn yard is compared, after every round, with a separate model that replays the words of the drawn record.
+- That the page plays the bird that was chosen, and never plays a turn that was thought out for another game. That the owl looks two turns ahead, and favors the better of its suggestions.
+- That no turn is counted twice when the page says how many were weighed.
+- The browser's storage, including a damaged save, full storage and two tabs.
+- Everything that's drawn, worded or clicked. Among the page tests are three whole games, in which the drawn yard is compared with a separate model that replays the words of the drawn record: after every round, in every draft and at each line of every replay. A draft's score and swing are compared with it too.
+
+No test covers a browser that can't start a worker, where the same search runs on the page's own thread. Nor can a page rule out two tabs saving within a few milliseconds of each other, when one turn may be lost.
 
 ## The code
 
 | In site/src | |
 |-|-|
-| rules/ | The game and the search, with their claims. Read board, history and game first |
+| rules/ | The game and the search, with their claims. Read board, history and game first. minimax is what the search is proved against |
 | state/ | The saved game, the goose's turn, and what the scribe is in the middle of |
 | views/ | The drawings and panels, each with its own styles |
 | words.stet, remarks.stet | The wording of the record, and the goose's opinions |

@@ -128,6 +128,7 @@ fn turn_worth(game: Game, turn: Turn, depth: Depth, floor: Int, ceiling: Int) ->
 
   var worth = ceiling
   for at, reply in replies {
+    // `worth` is what's left after the replies so far, unless that's still above the ceiling.
     invariant floor < worth <= ceiling
     invariant every earlier in replies[..at] { worth <= -true_worth(next, earlier, depth - 1) }
     invariant worth == ceiling or exact <= worth
