@@ -80,7 +80,7 @@ The compiler also checks that only `session.play` and `session.start` write to t
 - The browser's storage, including a damaged save, full storage and two tabs.
 - Everything that's drawn, worded or clicked. Among the page tests are three whole games, in which the drawn yard is compared with a separate model that replays the words of the drawn record: after every round, in every draft and at each line of every replay. A draft's score and swing are compared with it too.
 
-No test covers a browser that can't start a worker, where the same search runs on the page's own thread. Nor can a page rule out two tabs saving within a few milliseconds of each other, when one turn may be lost.
+No test covers a browser that can't start a worker, where the same search runs on the page's own thread. A browser has no lock on its storage, so if two tabs save within a few milliseconds, one of those turns may be lost.
 
 ## The code
 

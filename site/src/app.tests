@@ -241,12 +241,12 @@ test "the scribe isn't urged to use the goose's quill, or one that has no ink" {
   expect quill(gooses) == "Goose’s quill, 1 turn left"
   expect status(gooses) == "Your turn. The goose wrote “White piece, one step north.”"
 
-  // After six revisions, seven more lines bring the scribe's loan to its last turn.
+  // After six revisions, nine more lines bring the scribe's loan to its last turn.
   quarrel = [2, 1, 2].flat_map(steps => ["2: white {steps} south", "1: gray {steps} north"])
-  turns = pacing(3) + quarrel.map(words => words[..]) + pacing(10)[3..]
+  turns = pacing(3) + quarrel.map(words => words[..]) + pacing(12)[3..]
   dry = open_game(turns)
   expect quill(dry) == "The ink has run dry" and not dry.is_visible("Take up the quill")
-  expect status(dry) == "Your turn. The goose wrote “White piece, one step south.”"
+  expect status(dry) == "Your turn. The goose wrote “White piece, one step north.”"
 }
 
 test "a trail shows the latest order, or the one that's being pointed at" {
