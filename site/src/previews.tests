@@ -1,6 +1,11 @@
 // A turn can't be taken back, so it has to be the one that the page was showing.
-import test_tabs { css, open_tab }
-import ./pages { ambush, open_game, status, written_orders }
+import test_tabs { BrowserTab, css, open_tab }
+import ./pages { ambush, open_game, status, storage_key, written_orders }
+import ./rules/diary
+import ./rules/game { Turn }
+import ./rules/order { Piece }
+import ./rules/yard { Direction }
+import ./words
 
 with test_tabs
 
@@ -27,4 +32,67 @@ test "Enter doesn't write one order while the pointer is previewing another" {
   expect tab.texts(css("#record .next .order")) == ["Gray piece, one step north…"]
   tab.press("enter")
   expect written_orders(tab) == ["Gray piece, one step north."]
+}
+
+type Gesture = aim(Direction) | pick(Piece) | hover(u8) | look_away | next_control | choose
+
+fn make(tab: BrowserTab, gesture: Gesture) {
+  match gesture {
+    :aim(direction) => tab.press(["up", "right", "down", "left"][Int(direction)])
+    :pick(piece) => tab.press(["g", "b", "p"][Int(piece) % 3])
+    :hover(number) => {
+      count = tab.count(css(".target"))
+      if count > 0 {
+        tab.hover(css(":nth-child({number % count + 1} of .target)"))
+      }
+    }
+    :look_away => tab.hover("Rules")
+    :next_control => tab.press("tab")
+    :choose => tab.press("enter")
+  }
+}
+
+fn saved_turns(tab: BrowserTab) -> List<Turn> {
+  text = tab.stored(:local, storage_key) else panic("nothing is saved")
+  diary.read(text)?.turns else panic("the saved game breaks the rules")
+}
+
+// The order that the page is previewing, as a new line or under the yard in a draft.
+fn shown_order(tab: BrowserTab) -> Text? {
+  if status(tab).contains("You’d hold") { return status(tab).cut('.').0 }
+  tab.texts(css("#record .next .order")).first().map(text => text.replace("…", ""))
+}
+
+// Returns whether the step took a turn.
+fn takes_no_turn_but_the_one_shown(tab: BrowserTab, step: fn()) -> Bool {
+  shown = shown_order(tab)
+  step()
+  taken = saved_turns(tab).get(ambush.size) else return false
+  expect shown is none or shown == words.order_text(taken.order())
+  true
+}
+
+test "however a turn is aimed and taken, it's never another than the one shown" (
+  gestures: [Gesture; 4],
+) {
+  set_time_limit(2m)
+  (opening, ending) =
+    each(("up", "enter"), ("up", "space"), ("q right enter", "r"), ("q right enter", "click"))
+  tab = open_game(ambush)
+  for key in opening.words() { tab.press(key) }
+  for gesture in gestures {
+    if takes_no_turn_but_the_one_shown(tab, () => make(tab, gesture)) { return }
+  }
+
+  for _ in 0..2 {
+    is_taken = takes_no_turn_but_the_one_shown(tab, () => {
+      if ending != "click" {
+        tab.press(ending)
+      } else if tab.count(css(".prompt .primary:enabled", text: "Rewrite history")) == 1 {
+        tab.click("Rewrite history")
+      }
+    })
+
+    if is_taken { return }
+  }
 }
