@@ -11,6 +11,7 @@ It's written in Stet, and needs Node 22.15 or later to build. Stet's pages are e
 
 - **To move,** pick a piece and then a numbered square.
 - **To revise,** click one of your lines in the record while you have the quill. The yard winds back, and each square shows what going there would do to your lead today. Nothing changes until you press *Rewrite history*.
+- **A turn is never another than the one on show.** If you're previewing a different square when you press Enter or *Rewrite history*, that press only brings your own choice back into view.
 - **Two Histories** shows the old record and the new one together, for a draft or for any revision so far. Its slider steps through both.
 - **Ask the owl** runs the goose's search for you, and offers its best order and its best revision.
 - **New game** has three yards, and three opponents who look one, two or three turns ahead. **Rules** lists the keys.

@@ -36,6 +36,14 @@ test "Enter doesn't write one order while the pointer is previewing another" {
 
 type Gesture = aim(Direction) | pick(Piece) | hover(u8) | look_away | next_control | choose
 
+// The key or click that takes a turn, and the keys that first aim an order or choose a revision.
+table Ending | opening: Str {
+  enter      | "up"
+  space      | "up"
+  r          | "q right enter"
+  click      | "q right enter"
+}
+
 fn make(tab: BrowserTab, gesture: Gesture) {
   match gesture {
     :aim(direction) => tab.press(["up", "right", "down", "left"][Int(direction)])
@@ -74,23 +82,26 @@ fn takes_no_turn_but_the_one_shown(tab: BrowserTab, step: fn()) -> Bool {
 
 test "however a turn is aimed and taken, it's never another than the one shown" (
   gestures: [Gesture; 4],
+  ending: Ending,
 ) {
   set_time_limit(2m)
-  (opening, ending) =
-    each(("up", "enter"), ("up", "space"), ("q right enter", "r"), ("q right enter", "click"))
   tab = open_game(ambush)
-  for key in opening.words() { tab.press(key) }
+  for key in ending.opening.words() { tab.press(key) }
   for gesture in gestures {
     if takes_no_turn_but_the_one_shown(tab, () => make(tab, gesture)) { return }
   }
 
+  // The pointer has to get to the button before it can press it, which may change what's shown.
+  if ending == :click {
+    if not tab.is_visible("Rewrite history") or tab.is_disabled("Rewrite history") { return }
+    tab.hover("Rewrite history")
+  }
+
   for _ in 0..2 {
-    is_taken = takes_no_turn_but_the_one_shown(tab, () => {
-      if ending != "click" {
-        tab.press(ending)
-      } else if tab.count(css(".prompt .primary:enabled", text: "Rewrite history")) == 1 {
-        tab.click("Rewrite history")
-      }
+    is_taken = takes_no_turn_but_the_one_shown(tab, () => if ending == :click {
+      tab.click("Rewrite history")
+    } else {
+      tab.press(ending.name)
     })
 
     if is_taken { return }

@@ -1,5 +1,6 @@
 // What the scribe is in the middle of doing: the piece in hand, the order being pointed at, and any
 // revision that's being drafted.
+import ../rules/game { Turn }
 import ../rules/order { Order, Piece, all_orders }
 import ../rules/revision { Revision }
 import ./session
@@ -82,13 +83,10 @@ pub fn reach_for(order: Order) {
 
 // A new order is written at once, but a revision waits to be confirmed.
 pub fn choose(order: Order) {
+  found = @draft else return take_turn(:write(order))
   @picked = order.piece
   @pointed = none
-  if @draft is some(found) {
-    @begun = Draft { line: found.line, order }
-  } else {
-    session.play(:write(order))
-  }
+  @begun = Draft { line: found.line, order }
 }
 
 // With no possible order, the scribe still has to fill the line.
@@ -112,6 +110,15 @@ pub fn put_down_quill() {
 pub fn confirm_draft() {
   found = @draft else return
   order = found.order else return
+  take_turn(:revise(found.line, order))
+}
+
+// A turn can't be taken back. So if the page is previewing another order, this only shows the
+// turn's own, and it takes a second press to go ahead.
+fn take_turn(turn: Turn) {
+  order = turn.order()
+  if @aim is some(shown) and shown != order { return point_at(order) }
+  @picked = order.piece
   put_down_quill()
-  session.play(:revise(found.line, order))
+  session.play(turn)
 }
