@@ -15,6 +15,10 @@ import ./views/scoreboard { Scoreboard }
 // Nothing is saved but a turn, which `Diary.add` has to accept, or a fresh game.
 claim never uses Storage.set except [session.play, session.start]
 
+// Every tab plays for the goose, and they must agree. So nothing is left to chance once a game has
+// begun.
+claim never uses Random except [session.start]
+
 type Dialog = rules | new_game
 
 var open: Dialog? = none
