@@ -1,5 +1,5 @@
 // The same game, open in several tabs at once.
-import test_tabs { open_blank_tab, wait }
+import test_tabs { open_blank_tab, open_tab, wait }
 import ./pages { pacing, save_game, written_orders }
 
 with test_tabs
@@ -16,4 +16,21 @@ test "tabs that answer for the goose at the same moment write the same order" {
   wait(1s)
   answers = tabs.map(tab => written_orders(tab)[1])
   expect answers == List.filled(6, answers[0])
+}
+
+test "the goose breaks its ties differently from one game to another" {
+  tab = open_tab("/")
+  var answers = Set<Text>()
+  for _ in 0..12 {
+    for choice in ["New game", "The Gosling", "Begin", "Gray piece, one step north"] {
+      tab.click(choice)
+    }
+
+    wait(1s)
+    answers.add(written_orders(tab)[1])
+  }
+
+  expect answers.size == 2
+  expect answers.has("Gold piece, three steps south.")
+    and answers.has("White piece, three steps south.")
 }

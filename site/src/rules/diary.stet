@@ -9,6 +9,8 @@ import ./yard { Yard }
 pub data Diary is Json {
   yard: Yard = :rickyard,
   opponent: Opponent = :goose,
+  // This breaks the goose's ties, in the same way for every tab.
+  seed: Int = 0,
   turns: List<Turn> = [],
 }
 
@@ -63,7 +65,7 @@ pub fn Diary.add(edit self, turn: Turn, seen: Diary) -> Bool {
 
   spec before = old self
   claim result == (before == seen and played(@yard, before.turns + [turn]) is not none)
-  claim @yard == before.yard and @opponent == before.opponent
+  claim @yard == before.yard and @opponent == before.opponent and @seed == before.seed
   claim @turns == if result { before.turns + [turn] } else { before.turns }
 
   // The page couldn't draw a diary that breaks the rules.

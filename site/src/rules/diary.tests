@@ -28,3 +28,8 @@ test "a turn is dropped if it's illegal, or was chosen for a game that has moved
   expect not diary.add(turn("gold 1 south"), Diary {})
   expect diary == diary_of(["gray 1 north"])
 }
+
+test "a game that was saved without a seed can still be read" {
+  text = `{"yard":"rickyard","opponent":"goose","turns":[{"write":{"piece":"gray","steps":1,"direction":"north"}}]}`
+  expect read(text) == diary_of(["gray 1 north"])
+}

@@ -43,7 +43,7 @@ pub fn play(turn: Turn) {
 
 pub fn start(yard: Yard, opponent: Opponent) {
   forget_last_turn()
-  @saved.set(Diary { yard, opponent })
+  @saved.set(Diary { yard, opponent, seed: Random.below(1_000_000) })
 }
 
 pub fn play_again() { start(@game.history.yard, @opponent) }
@@ -76,7 +76,7 @@ task goose_plays {
   restart on @saved.value
 
   await sleep(goose_pause)
-  (position, bird, seed) = (@game, @opponent, Random.below(1_000_000))
+  (position, bird, seed) = (@game, @opponent, @saved.value.seed)
   decision = await thinking.aside(() => bird.decide(position, seed))
   made = decision else return
   @goose_survey = made.survey
