@@ -1,6 +1,6 @@
 // The same game, open in several tabs at once.
-import test_tabs { open_blank_tab, open_tab, wait }
-import ./pages { pacing, save_game, written_orders }
+import test_tabs { becomes_true, open_blank_tab, open_tab, wait }
+import ./pages { ambush, open_game, pacing, save_game, written_orders }
 
 with test_tabs
 
@@ -33,4 +33,11 @@ test "the goose breaks its ties differently from one game to another" {
   expect answers.size == 2
   expect answers.has("Gold piece, three steps south.")
     and answers.has("White piece, three steps south.")
+}
+
+test "a tab in the background doesn't cut a replay short" {
+  (playing, idle) = (open_game(ambush), open_game(ambush))
+  idle.hide()
+  for key in ["q", "right", "enter", "r"] { playing.press(key) }
+  expect becomes_true(5s, () => playing.is_visible("Replaying line 5"))
 }
