@@ -1,6 +1,6 @@
 // The same game, open in several tabs at once.
-import test_tabs { becomes_true, open_blank_tab, open_tab, wait }
-import ./pages { ambush, open_game, pacing, save_game, written_orders }
+import test_tabs { BrowserTab, becomes_true, css, open_blank_tab, open_tab, wait }
+import ./pages { ambush, before_ambush, open_game, pacing, save_game, status, written_orders }
 
 with test_tabs
 
@@ -40,4 +40,37 @@ test "a tab in the background doesn't cut a replay short" {
   idle.hide()
   for key in ["q", "right", "enter", "r"] { playing.press(key) }
   expect becomes_true(5s, () => playing.is_visible("Replaying line 5"))
+}
+
+// Each thing that a tab says in the next while, under the yard and on it, without repeats.
+fn commentary(tab: BrowserTab) -> List<Text> {
+  var said = List<Text>()
+  for _ in 0..60 {
+    wait(250ms)
+    now = "{tab.texts(css(".date")).join("")} {status(tab)}"
+    if said.last() != now { said.push(now) }
+  }
+
+  said
+}
+
+test "a round looks the same in every tab as it does in a tab that's alone" {
+  set_time_limit(2m)
+
+  // Each side writes or revises in one of these rounds.
+  (turns, keys) = each(
+    (pacing(2), "up enter"),
+    (before_ambush[..4].list(), "b up up up enter"),
+    (ambush, "q right enter r"),
+    (pacing(8), "q ] up up enter r"),
+  )
+  alone = open_game(turns)
+  for key in keys.words() { alone.press(key) }
+  expected = commentary(alone)
+  alone.close()
+
+  tabs = [open_game(turns), open_game(turns)]
+  (playing, watched) = (tabs[each(0, 1)], tabs[each(0, 1)])
+  for key in keys.words() { playing.press(key) }
+  expect commentary(watched) == expected
 }
