@@ -15,7 +15,7 @@ live saved = storage.slot(
   "goose-history",
   Diary {},
   from_text: diary.read,
-  on.outside_change: forget_last_turn(),
+  on.outside_change: catch_up(),
 )
 
 live story = @saved.value.story() else panic("only games by the rules are read or saved")
@@ -38,7 +38,7 @@ pub live is_gooses_turn = @is_waiting_for_turn and @game.mover == :goose
 pub fn play(turn: Turn) {
   seen = @saved.value
   was_added = @saved.change(it => it.add(turn, seen))
-  if was_added and turn is :revise(line, _) { replay_from(line) }
+  if was_added { replay_any_revision() }
 }
 
 pub fn start(yard: Yard, opponent: Opponent) {
@@ -51,6 +51,17 @@ pub fn play_again() { start(@game.history.yard, @opponent) }
 fn forget_last_turn() {
   skip_replay()
   @goose_survey = none
+}
+
+// Another tab has saved. Its revision is replayed here too, so that this tab doesn't answer for the
+// goose while that one is still showing it.
+fn catch_up() {
+  forget_last_turn()
+  replay_any_revision()
+}
+
+fn replay_any_revision() {
+  if @turns.last() is some(:revise(line, _)) { replay_from(line) }
 }
 
 action replay_from(line: Size) {
