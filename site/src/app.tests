@@ -113,6 +113,7 @@ test "a scribe with no pieces left fills the line with a blotted order" {
   expect status(tab).starts_with("No order of yours is possible.")
   tab.click("Write a hopeless order")
   expect blotted_lines(tab) == ["9"] and not tab.is_visible("Write a hopeless order")
+  expect written_orders(tab)[8] == "Gray piece, one step north."
 }
 
 test "the goose says how many orders and revisions it weighed" {

@@ -1,6 +1,8 @@
 // The same game, open in several tabs at once.
 import test_tabs { BrowserTab, becomes_true, css, open_blank_tab, open_tab, wait }
-import ./pages { ambush, before_ambush, open_game, pacing, save_game, status, written_orders }
+import ./pages {
+  ambush, before_ambush, open_game, pacing, save_game, status, storage_key, written_orders,
+}
 
 with test_tabs
 
@@ -73,4 +75,13 @@ test "a round looks the same in every tab as it does in a tab that's alone" {
   (playing, watched) = (tabs[each(0, 1)], tabs[each(0, 1)])
   for key in keys.words() { playing.press(key) }
   expect commentary(watched) == expected
+}
+
+test "a revision for a game that has moved on unheard is neither made nor replayed" {
+  tab = open_game(ambush)
+  for key in ["q", "right", "enter"] { tab.press(key) }
+  tab.store(:local, storage_key, "\{}", is_heard: false)
+  tab.press("r")
+  expect written_orders(tab) == [] and status(tab).starts_with("Your turn.")
+  expect tab.count(css(".date")) == 0
 }

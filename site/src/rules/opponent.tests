@@ -30,3 +30,16 @@ test "the goose won't give up three squares to revise" {
   expect (found.best_order?.worth, found.best_revision?.worth) == (some(-10), some(-40))
   expect Opponent.goose.decide(game, each(0..5))?.turn is some(:write(_))
 }
+
+test "the goose gives up less than two squares to revise, and no more" {
+  cheap = game_after(:rickyard, ["blue 1 east", "gold 1 east", "blue 3 north"])
+  dear = game_after(:rickyard, ["gray 1 north", "white 2 south", "gray 2 north"])
+  worths = [cheap, dear].map(game => {
+    found = search.survey(game, 2, 0)
+    (found.best_order?.worth, found.best_revision?.worth)
+  })
+
+  expect worths == [(some(-30), some(-44)), (some(-10), some(-30))]
+  expect Opponent.goose.decide(cheap, 0)?.turn is some(:revise(_, _))
+  expect Opponent.goose.decide(dear, 0)?.turn is some(:write(_))
+}
