@@ -7,16 +7,22 @@ A small capture game whose written record can be amended. You are a scribe, and 
 
 It's written in Stet, and needs Node 22.15 or later to build. Stet's pages are experimental, and this one has only been tried in Chromium.
 
+## Open questions for the owner
+
+1. **Should a scribe with no possible order choose which one to write?** The page always writes *Gray piece, one step north*, while the goose picks the best of its 36. That can matter, since a revision may bring a blotted order back. When the owl would rather have a hopeless order than its revision, it shows only the revision, and doesn't call it the wisest. The alternative is to let the scribe pick the piece, steps and direction.
+2. **Should the quill's loan run out?** The brief has it change hands only when it's used. See the last of the rules below.
+3. **On a phone, should choosing a line of the record scroll up to the yard?** The draft opens out of sight, above the record.
+
 ## Playing
 
 - **To move,** pick a piece and then a numbered square.
 - **To revise,** click one of your lines in the record while you have the quill. The yard winds back, and each square shows what going there would do to your lead today. Nothing changes until you press *Rewrite history*.
-- **A turn is never another than the one on show.** If you're previewing a different square when you press Enter or *Rewrite history*, that press only brings your own choice back into view.
+- **No turn is taken while a different order is on show.** If you're previewing another square when you press Enter or *Rewrite history*, that press only brings your own choice back into view.
 - **Two Histories** shows the old record and the new one together, for a draft or for any revision so far. Its slider steps through both.
 - **Ask the owl** runs the goose's search for you, and offers its best order and its best revision.
 - **New game** has three yards, and three opponents who look one, two or three turns ahead. **Rules** lists the keys.
 
-The game is saved in the browser after each turn, and is the same in every tab.
+The game is saved in the browser after each turn, and is the same in every tab. Each open tab replays a revision, whichever one made it. The goose's ties are settled by a seed that's saved with the game, so reloading doesn't change its answer.
 
 ## The rules
 
@@ -30,7 +36,7 @@ From [the brief](SPEC.md):
 Where the brief is silent:
 
 - An order moves a piece one to three steps in a straight line, and takes each square that it steps on. It's impossible if it would cross the fence, an obstacle or a piece, except that a last step onto a rival captures it.
-- The game ends when line 20 is written, and the side with more squares wins. A side with no possible order writes one anyway, which is blotted.
+- The game ends when line 20 is written, and the side with more squares wins. A side with no possible order writes one anyway, which is blotted. The scribe's is always *Gray piece, one step north*.
 - A revision takes a turn but no line. Its order has to be possible at that line, and different from the old one. The two sides share ink for six.
 - The scribe moves first, and the goose has the quill first.
 - **The quill is lent for three of its holder's turns, and then passes on even if it's unused.** Without this, a side that looked ahead in self-play usually kept the quill all game, and history was seldom revised.
@@ -65,7 +71,7 @@ Where the brief is silent:
 - Each bird takes a legal turn with the greatest worth at its own depth, once its vanity is added to revisions. It always comes up with one unless the game is over: the search ends, and doesn't panic unless it runs out of stack or memory.
 - A bird that could win with the last line either does so, or revises and leaves the scribe no winning reply.
 
-The compiler also checks that only `session.play` and `session.start` write to the browser's storage.
+The compiler also checks that only `session.play` and `session.start` write to the browser's storage, and that only `session.start` draws a random number.
 
 ### Where the proofs stop
 
@@ -77,11 +83,12 @@ The compiler also checks that only `session.play` and `session.start` write to t
 ## What's only tested
 
 - That the page plays the bird that was chosen, and never plays a turn that was thought out for another game. That the owl looks two turns ahead, and favors the better of its suggestions.
+- That no turn is taken while a different order is on show.
 - That no turn is counted twice when the page says how many were weighed.
 - The browser's storage, including a damaged save, full storage and two tabs.
 - Everything that's drawn, worded or clicked. Among the page tests are three whole games, in which the drawn yard is compared with a separate model that replays the words of the drawn record: after every round, in every draft and at each line of every replay. A draft's score and swing are compared with it too.
 
-No test covers a browser that can't start a worker, where the same search runs on the page's own thread. A browser has no lock on its storage, so if two tabs save within a few milliseconds, one of those turns may be lost.
+No test covers a browser that can't start a worker, where the same search runs on the page's own thread. A browser has no lock on its storage, so if the scribe takes turns in two tabs within a few milliseconds, one may be lost. The goose's can't be, since every tab gives it the same answer. A tab that's opened during a replay doesn't wait for it, and may cut it short.
 
 ## The code
 
