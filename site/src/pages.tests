@@ -2,6 +2,7 @@
 import json
 import test_tabs { BrowserTab, css, open_blank_tab }
 import ./rules/diary { Diary }
+import ./rules/game { Turn }
 import ./rules/helpers { turn }
 import ./rules/opponent { Opponent }
 import ./rules/yard { Yard }
@@ -28,6 +29,11 @@ pub fn open_game(
   save_game(tab, turns, opponent: opponent, yard: yard)
   tab.visit("/")
   tab
+}
+
+pub fn saved_turns(tab: BrowserTab) -> List<Turn> {
+  text = tab.stored(:local, storage_key) else panic("nothing is saved")
+  diary.read(text)?.turns else panic("the saved game breaks the rules")
 }
 
 pub fn written_orders(tab: BrowserTab) -> List<Text> { tab.texts(css("#record .entry .order")) }

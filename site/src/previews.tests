@@ -1,8 +1,6 @@
 // A turn can't be taken back, so it has to be the one that the page was showing.
 import test_tabs { BrowserTab, css, open_tab }
-import ./pages { ambush, open_game, status, storage_key, written_orders }
-import ./rules/diary
-import ./rules/game { Turn }
+import ./pages { ambush, open_game, saved_turns, status, written_orders }
 import ./rules/order { Piece }
 import ./rules/yard { Direction }
 import ./words
@@ -58,11 +56,6 @@ fn make(tab: BrowserTab, gesture: Gesture) {
     :next_control => tab.press("tab")
     :choose => tab.press("enter")
   }
-}
-
-fn saved_turns(tab: BrowserTab) -> List<Turn> {
-  text = tab.stored(:local, storage_key) else panic("nothing is saved")
-  diary.read(text)?.turns else panic("the saved game breaks the rules")
 }
 
 // The order that the page is previewing, as a new line or under the yard in a draft.

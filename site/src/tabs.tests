@@ -1,7 +1,8 @@
 // The same game, open in several tabs at once.
 import test_tabs { BrowserTab, becomes_true, css, open_blank_tab, open_tab, wait }
 import ./pages {
-  ambush, before_ambush, open_game, pacing, save_game, status, storage_key, written_orders,
+  ambush, before_ambush, open_game, pacing, save_game, saved_turns, status, storage_key,
+  written_orders,
 }
 
 with test_tabs
@@ -75,6 +76,43 @@ test "a round looks the same in every tab as it does in a tab that's alone" {
   (playing, watched) = (tabs[each(0, 1)], tabs[each(0, 1)])
   for key in keys.words() { playing.press(key) }
   expect commentary(watched) == expected
+}
+
+// Rewrites line 1 of the ambush as "Blue piece, one step east".
+fn rewrite_ambush() -> BrowserTab {
+  tab = open_game(ambush)
+  for key in ["q", "right", "enter", "r"] { tab.press(key) }
+  tab
+}
+
+test "a tab that's opened during a replay doesn't cut it short" {
+  first = rewrite_ambush()
+  wait(250ms)
+  second = open_tab("/")
+  expect first.is_visible("Back to line 1")
+  for line in 1..=5 {
+    expect becomes_true(2s, () => first.is_visible("Replaying line {line}"))
+    expect saved_turns(second).size == ambush.size + 1
+  }
+
+  wait(10s)
+  expect saved_turns(second).size == ambush.size + 2
+  expect status(first).starts_with("Your turn.") and written_orders(second) == written_orders(first)
+}
+
+test "the goose gives the same answer if the tab that was replaying is closed" {
+  alone = rewrite_ambush()
+  wait(15s)
+  expected = (saved_turns(alone), written_orders(alone))
+  alone.close()
+
+  first = rewrite_ambush()
+  wait(250ms)
+  second = open_tab("/")
+  wait(each(250ms, 2s))
+  first.close()
+  wait(15s)
+  expect (saved_turns(second), written_orders(second)) == expected
 }
 
 test "a revision for a game that has moved on unheard is neither made nor replayed" {
