@@ -72,6 +72,7 @@ pub fn place_of(tab: BrowserTab, piece: Str, within: Str = "#yard") -> (Int, Int
 
 pub fn scores(tab: BrowserTab) -> List<Text> { tab.texts(css(".score strong")) }
 pub fn status(tab: BrowserTab) -> Text { tab.texts(css(".prompt p")).join("") }
+pub fn date(tab: BrowserTab) -> Text { tab.texts(css(".date")).join("") }
 pub fn quill(tab: BrowserTab) -> Text { tab.texts(css(".inkstand p")).join("") }
 
 // Turns in which gray and white pace up and down, so that each side holds four squares.

@@ -1,7 +1,8 @@
 // The same game, open in several tabs at once.
+import random
 import test_tabs { BrowserTab, becomes_true, css, open_blank_tab, open_tab, wait }
 import ./pages {
-  ambush, before_ambush, open_game, pacing, save_game, saved_turns, status, storage_key,
+  ambush, before_ambush, date, open_game, pacing, save_game, saved_turns, status, storage_key,
   written_orders,
 }
 
@@ -50,7 +51,7 @@ fn commentary(tab: BrowserTab) -> List<Text> {
   var said = List<Text>()
   for _ in 0..60 {
     wait(250ms)
-    now = "{tab.texts(css(".date")).join("")} {status(tab)}"
+    now = "{date(tab)} {status(tab)}"
     if said.last() != now { said.push(now) }
   }
 
@@ -113,6 +114,62 @@ test "the goose gives the same answer if the tab that was replaying is closed" {
   first.close()
   wait(15s)
   expect (saved_turns(second), written_orders(second)) == expected
+}
+
+// A tab, and the words that were last seen on its yard.
+data Watched { tab: BrowserTab, date: Text = "" }
+
+// Expects that a replay either is where it was, or has gone on to its very next line.
+fn Watched.look(edit self, line_count: Int) {
+  now = date(@tab)
+  if now != @date and @date.cut_last(' ').1?.to_int() is some(line) {
+    next = if @date.starts_with("Back to") { line } else { line + 1 }
+    if next <= line_count { expect now == "Replaying line {next}" }
+  }
+
+  @date = now
+}
+
+test "every replay runs to its end, whenever other tabs are opened, reloaded or closed" {
+  set_time_limit(2m)
+
+  // In these rounds both sides revise, or just the scribe, or just the goose.
+  (turns, keys, line_count) = each(
+    (ambush, "q right enter r", 5),
+    (ambush, "q ] ] g up enter r", 5),
+    (before_ambush[..4].list(), "b up up up enter", 5),
+  )
+  var rng = random.new(each(0..6))
+  var tabs: List<Watched> = [Watched { tab: open_game(turns) }]
+  alone = open_blank_tab(browser: "alone")
+  save_game(alone, turns)
+  alone.visit("/")
+  for tab in [alone, tabs[0].tab] {
+    for key in keys.words() { tab.press(key) }
+  }
+
+  for tick in 0..36 {
+    wait(500ms)
+    for edit watched in tabs { watched.look(line_count) }
+    if tick >= 12 { continue }
+
+    at = rng.below(tabs.size)
+    match rng.below(5) {
+      0 | 1 if tabs.size < 3 => tabs.push(Watched { tab: open_tab("/") })
+      2 => {
+        tabs[at].tab.reload()
+        tabs[at].date = ""
+      }
+      3 if tabs.size > 1 => tabs.remove(at).tab.close()
+      else => {}
+    }
+  }
+
+  expect saved_turns(alone).size == turns.size + 2
+  for watched in tabs {
+    expect saved_turns(watched.tab) == saved_turns(alone) and status(watched.tab) == status(alone)
+    expect written_orders(watched.tab) == written_orders(alone)
+  }
 }
 
 test "a revision for a game that has moved on unheard is neither made nor replayed" {

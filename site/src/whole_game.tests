@@ -2,7 +2,7 @@
 // The model here shares no code with the rules.
 import test_tabs { BrowserTab, css, open_tab, wait }
 import ./pages {
-  ambush, before_ambush, blotted_lines, holdings, open_game, pacing, scores, status, written_orders,
+  ambush, before_ambush, blotted_lines, date, holdings, open_game, pacing, scores, status, written_orders,
 }
 
 with test_tabs
@@ -69,8 +69,6 @@ fn replay(sentences: [Text], obstacles: [(Int, Int)]) -> Model {
 }
 
 fn Model.score(self, side: Str) -> Int { @rows.sum(row => row.count(held => held == side)) }
-
-fn date(tab: BrowserTab) -> Text { tab.texts(css(".date")).join("") }
 
 // How many lines of the record the yard says that it's showing.
 fn lines_shown(tab: BrowserTab) -> Int {
