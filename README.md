@@ -22,7 +22,7 @@ It's written in Stet, and needs Node 22.15 or later to build. Stet's pages are e
 - **Ask the owl** runs the goose's search for you, and offers its best order and its best revision.
 - **New game** has three yards, and three opponents who look one, two or three turns ahead. **Rules** lists the keys.
 
-The game is saved in the browser after each turn, and is the same in every tab. Each open tab replays a revision, whichever one made it. The goose's ties are settled by a seed that's saved with the game, so reloading doesn't change its answer.
+The game is saved in the browser after each turn, and is the same in every tab. Each open tab replays a revision, whichever one made it, and so does a tab that's opened or reloaded before the goose has answered yours. A replay runs to its end unless you skip it, take a turn or start a new game. So a tab that's behind shows the goose's answer once its own replay is over, unless you skipped to that answer in another. The goose's ties are settled by a seed that's saved with the game, so reloading doesn't change its answer.
 
 ## The rules
 
@@ -62,7 +62,8 @@ Where the brief is silent:
 **The saved game,** from which the page gets its game and its histories
 
 - A diary's game is what comes of playing its turns in order. Each revision is listed once, with the histories from just before and just after it.
-- A turn is added exactly when it's legal and the diary is still the one that the caller saw, and nothing else changes.
+- A turn is added exactly when it's legal and the diary is still the one that the caller saw, and nothing else changes but the note of whether a replay was skipped to reach it.
+- The goose's answer counts as interrupting a replay only if it followed a skip. A turn of the scribe's, or another game, always does.
 - Saved text is accepted exactly when it decodes to a game by the rules, and such a game reads back as it was written. No saved text makes the reading panic.
 
 **The search**
@@ -84,11 +85,12 @@ The compiler also checks that only `session.play` and `session.start` write to t
 
 - That the page plays the bird that was chosen, and never plays a turn that was thought out for another game. That the owl looks two turns ahead, and favors the better of its suggestions.
 - That no turn is taken while a different order is on show.
+- That a replay runs to its end, whenever tabs are opened, reloaded or closed.
 - That no turn is counted twice when the page says how many were weighed.
 - The browser's storage, including a damaged save, full storage and two tabs.
 - Everything that's drawn, worded or clicked. Among the page tests are three whole games, in which the drawn yard is compared with a separate model that replays the words of the drawn record: after every round, in every draft and at each line of every replay. A draft's score and swing are compared with it too.
 
-No test covers a browser that can't start a worker, where the same search runs on the page's own thread. A browser has no lock on its storage, so if the scribe takes turns in two tabs within a few milliseconds, one may be lost. The goose's can't be, since every tab gives it the same answer. A tab that's opened during a replay doesn't wait for it, and may cut it short.
+No test covers a browser that can't start a worker, where the same search runs on the page's own thread. A browser has no lock on its storage, so if the scribe takes turns in two tabs within a few milliseconds, one may be lost. The goose's can't be, since every tab gives it the same answer.
 
 ## The code
 

@@ -115,6 +115,8 @@ test "a revision that's interrupted by a reload has still been made" {
   tab.click("Rewrite history")
   wait(2s)
   tab.reload()
+  expect tab.is_visible("Back to line 1")
+  tab.click("Skip the replay")
   expect scores(tab) == ["8", "7"] and status(tab) == "The goose is thinking…"
 }
 

@@ -172,6 +172,39 @@ test "every replay runs to its end, whenever other tabs are opened, reloaded or 
   }
 }
 
+test "skipping a replay in either tab brings the goose's answer to both within a second" {
+  first = rewrite_ambush()
+  wait(250ms)
+  tabs = [first, open_tab("/")]
+  tabs[each(0, 1)].click("Skip the replay")
+  wait(1s)
+  for tab in tabs { expect status(tab).starts_with("The goose rewrites line 2!") }
+}
+
+test "a tab that's behind goes on to the goose's answer when its replay ends or is skipped" {
+  first = rewrite_ambush()
+  wait(3s)
+  late = open_tab("/")
+  wait(2500ms)
+  expect date(first) == "Back to line 2" and date(late) == "Replaying line 3"
+  expect written_orders(late)[1] == "Gold piece, one step west."
+
+  if each(true, false) { late.click("Skip the replay") } else { wait(2s) }
+  expect date(late) == "Back to line 2" and written_orders(late) == written_orders(first)
+  expect becomes_true(5s, () => date(late) == "Replaying line 5")
+}
+
+test "the scribe's turn or a new game in another tab ends a replay" {
+  replaying = open_game(before_ambush)
+  wait(1s)
+  other = open_tab("/")
+  expect date(replaying) == "Back to line 2" and date(other) == ""
+  presses: List<Str> = each(["Gray piece, one step north"], ["New game", "Begin"])
+  for label in presses { other.click(label) }
+  wait(100ms)
+  expect date(replaying) == "" and written_orders(replaying) == written_orders(other)
+}
+
 test "a revision for a game that has moved on unheard is neither made nor replayed" {
   tab = open_game(ambush)
   for key in ["q", "right", "enter"] { tab.press(key) }

@@ -2,7 +2,8 @@
 // The model here shares no code with the rules.
 import test_tabs { BrowserTab, css, open_tab, wait }
 import ./pages {
-  ambush, before_ambush, blotted_lines, date, holdings, open_game, pacing, scores, status, written_orders,
+  ambush, before_ambush, blotted_lines, date, holdings, open_game, pacing, scores, status,
+  written_orders,
 }
 
 with test_tabs

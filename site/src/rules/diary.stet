@@ -12,6 +12,8 @@ pub data Diary is Json {
   // This breaks the goose's ties, in the same way for every tab.
   seed: Int = 0,
   turns: List<Turn> = [],
+  // The player skipped a replay to get to the latest turn.
+  follows_skip: Bool = false,
 }
 
 pub data Story { game: Game, revisions: List<Revision> }
@@ -60,20 +62,48 @@ pub fn Diary.story(self) -> Story? {
 
 // Adds a turn that was chosen with `seen` in view. Returns false if it isn't allowed, or if the
 // game has moved on since, as it can in another tab.
-pub fn Diary.add(edit self, turn: Turn, seen: Diary) -> Bool {
+pub fn Diary.add(edit self, turn: Turn, seen: Diary, follows_skip: Bool = false) -> Bool {
   claim never panics
 
   spec before = old self
   claim result == (before == seen and played(@yard, before.turns + [turn]) is not none)
   claim @yard == before.yard and @opponent == before.opponent and @seed == before.seed
   claim @turns == if result { before.turns + [turn] } else { before.turns }
+  claim @follows_skip == if result { follows_skip } else { before.follows_skip }
 
   // The page couldn't draw a diary that breaks the rules.
   claim before.story() is none or @story() is not none
 
   is_allowed = self == seen and @story() is some(story) and story.game.allows(turn)
-  if is_allowed { @turns.push(turn) }
-  is_allowed
+  if not is_allowed { return false }
+  @turns.push(turn)
+  @follows_skip = follows_skip
+  true
+}
+
+// Whether this diary, which another tab has saved, ends the replay of `earlier`'s latest turn.
+pub fn Diary.interrupts(self, earlier: Diary) -> Bool {
+  spec is_same_game =
+    @yard == earlier.yard and @opponent == earlier.opponent and @seed == earlier.seed
+
+  // The goose's answer doesn't, unless the player skipped to it. Nor does the same turn again.
+  claim every turn: Turn {
+    if is_same_game and @turns == earlier.turns + [turn] {
+      result == (turn.order().side() == :scribe or @follows_skip)
+    }
+  }
+
+  claim if is_same_game and @turns == earlier.turns { not result }
+
+  // A replay never holds back another game, or more than one turn.
+  claim result or is_same_game
+  claim result or @turns.size <= earlier.turns.size + 1
+  claim result or every at, turn in earlier.turns { @turns.get(at) == turn }
+
+  if (@yard, @opponent, @seed) != (earlier.yard, earlier.opponent, earlier.seed) { return true }
+  if @turns == earlier.turns { return false }
+  latest = @turns.last() else return true
+  @turns != earlier.turns + [latest] or latest.order().side() == :scribe or @follows_skip
 }
 
 // Saved text may have been edited by hand, so it's only trusted if it's a game by the rules.

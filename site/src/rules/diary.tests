@@ -33,3 +33,14 @@ test "a game that was saved without a seed can still be read" {
   text = `{"yard":"rickyard","opponent":"goose","turns":[{"write":{"piece":"gray","steps":1,"direction":"north"}}]}`
   expect read(text) == diary_of(["gray 1 north"])
 }
+
+test "a replay is interrupted by the player's doing, but not by the goose's answer" {
+  turns: List<Str> = [
+    "blue 2 north", "gold 1 south", "gray 1 north", "2: red 1 south", "1: blue 1 east",
+  ]
+  (revised, answered) = (diary_of(turns), diary_of(turns + ["red 1 south"]))
+  expect not revised.interrupts(revised) and not answered.interrupts(revised)
+  expect Diary { ..answered, follows_skip: true }.interrupts(revised)
+  expect diary_of(turns + ["red 1 south", "gray 1 north"]).interrupts(revised)
+  expect Diary {}.interrupts(revised) and Diary { ..answered, seed: 1 }.interrupts(revised)
+}

@@ -11,19 +11,20 @@ const goose_pause = 900ms
 const rewind_pause = 1300ms
 const line_pause = 550ms
 
-live saved = storage.slot(
-  "goose-history",
-  Diary {},
-  from_text: diary.read,
-  on.outside_change: catch_up(),
-)
+live saved =
+  storage.slot("goose-history", Diary {}, from_text: diary.read, on.outside_change: catch_up())
 
-live story = @saved.value.story() else panic("only games by the rules are read or saved")
+// A replay stays with the diary that it began with, even if the goose answers in another tab.
+var replaying: Diary? = none
+var last_skipped: Diary? = none
+
+live shown: Diary = @replaying else @saved.value
+live story = @shown.story() else panic("only games by the rules are read or saved")
 
 pub live game = @story.game
 pub live revisions = @story.revisions
-pub live opponent = @saved.value.opponent
-pub live turns = @saved.value.turns
+pub live opponent = @shown.opponent
+pub live turns = @shown.turns
 
 // What the goose searched through for its latest turn.
 pub var goose_survey: Survey? = none
@@ -36,8 +37,8 @@ pub live is_scribes_turn = @is_waiting_for_turn and @game.mover == :scribe
 pub live is_gooses_turn = @is_waiting_for_turn and @game.mover == :goose
 
 pub fn play(turn: Turn) {
-  seen = @saved.value
-  was_added = @saved.change(it => it.add(turn, seen))
+  (seen, follows_skip) = (@shown, @last_skipped == @shown)
+  was_added = @saved.change(it => it.add(turn, seen, follows_skip: follows_skip))
   if was_added { replay_any_revision() }
 }
 
@@ -49,15 +50,21 @@ pub fn start(yard: Yard, opponent: Opponent) {
 pub fn play_again() { start(@game.history.yard, @opponent) }
 
 fn forget_last_turn() {
-  skip_replay()
+  stop_replay()
   @goose_survey = none
 }
 
 // Another tab has saved. Its revision is replayed here too, so that this tab doesn't answer for the
 // goose while that one is still showing it.
 fn catch_up() {
+  if @replaying is some(earlier) and not @saved.value.interrupts(earlier) { return }
   forget_last_turn()
   replay_any_revision()
+}
+
+// For the same reason, a tab that's just been opened replays a revision that's still unanswered.
+task join_replay {
+  if @game.mover == :goose { replay_any_revision() }
 }
 
 fn replay_any_revision() {
@@ -67,6 +74,7 @@ fn replay_any_revision() {
 action replay_from(line: Size) {
   restart if running
 
+  @replaying = @saved.value
   @replayed = line
   await sleep(rewind_pause)
   for count in line + 1..=@game.history.size() {
@@ -74,11 +82,23 @@ action replay_from(line: Size) {
     await sleep(line_pause)
   }
 
-  @replayed = none
+  finish_replay()
 }
 
 pub fn skip_replay() {
+  @last_skipped = @replaying else return
+  finish_replay()
+}
+
+fn finish_replay() {
+  was_answered = @turns != @saved.value.turns
+  stop_replay()
+  if was_answered { catch_up() }
+}
+
+fn stop_replay() {
   replay_from.stop()
+  @replaying = none
   @replayed = none
 }
 

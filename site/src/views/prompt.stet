@@ -91,8 +91,14 @@ view TurnButtons() {
 view DraftButtons(draft: Draft) {
   <StepButton label="Earlier line" icon={icons.chevron_up} line={hand.earlier_line}/>
   <StepButton label="Later line" icon={icons.chevron_down} line={hand.later_line}/>
+
   // Taking the focus would end a square's preview, between the start of a click and its end.
-  <button class="primary" disabled={draft.order is none} on.mousedown={event.prevent_default()} on.click={hand.confirm_draft()}>
+  <button
+    class="primary"
+    disabled={draft.order is none}
+    on.mousedown={event.prevent_default()}
+    on.click={hand.confirm_draft()}
+  >
     "Rewrite history"
   </button>
   <button on.click={hand.put_down_quill()}>"Cancel"</button>
