@@ -7,19 +7,15 @@ A small capture game whose written record can be amended. You are a scribe, and 
 
 It's written in Stet, and needs Node 22.15 or later to build. Stet's pages are experimental, and this one has only been tried in Chromium.
 
-## Open questions for the owner
-
-1. **Should a scribe with no possible order choose which one to write?** The page always writes *Gray piece, one step north*, while the goose picks the best of its 36. That can matter, since a revision may bring a blotted order back. When the owl would rather have a hopeless order than its revision, it shows only the revision, and doesn't call it the wisest. The alternative is to let the scribe pick the piece, steps and direction.
-2. **Should the quill's loan run out?** The brief has it change hands only when it's used. See the last of the rules below.
-3. **On a phone, should choosing a line of the record scroll up to the yard?** The draft opens out of sight, above the record.
-
 ## Playing
 
 - **To move,** pick a piece and then a numbered square.
+- **With no possible order,** choose a piece, its steps and a direction, and press *Write a hopeless order*. On each such turn, the choice starts at *Gray piece, one step north*.
 - **To revise,** click one of your lines in the record while you have the quill. The yard winds back, and each square shows what going there would do to your lead today. Nothing changes until you press *Rewrite history*.
 - **No turn is taken while a different order is on show.** If you're previewing another square when you press Enter or *Rewrite history*, that press only brings your own choice back into view.
 - **Two Histories** shows the old record and the new one together, for a draft or for any revision so far. Its slider steps through both.
-- **Ask the owl** runs the goose's search for you, and offers its best order and its best revision.
+- **Ask the owl** runs the goose's search for you, on any turn of yours. It offers its best order, hopeless or not, and its best revision, and calls one of them the wisest. Pressing one only puts it on show.
+- **The page scrolls only for what you do.** Opening a draft or pressing a suggestion brings the yard and its buttons into view, or the yard first if the window is too short for both. Asking the owl brings its answer into view. On a phone, the record comes straight after the yard's buttons.
 - **New game** has three yards, and three opponents who look one, two or three turns ahead. **Rules** lists the keys.
 
 The game is saved in the browser after each turn, and is the same in every tab. Each open tab replays a revision, whichever one made it, and so does a tab that's opened or reloaded before the goose has answered yours. A replay runs to its end unless you skip it, take a turn or start a new game. So a tab that's behind shows the goose's answer once its own replay is over, unless you skipped to that answer in another. The goose's ties are settled by a seed that's saved with the game, so reloading doesn't change its answer.
@@ -36,7 +32,8 @@ From [the brief](SPEC.md):
 Where the brief is silent:
 
 - An order moves a piece one to three steps in a straight line, and takes each square that it steps on. It's impossible if it would cross the fence, an obstacle or a piece, except that a last step onto a rival captures it.
-- The game ends when line 20 is written, and the side with more squares wins. A side with no possible order writes one anyway, which is blotted. The scribe's is always *Gray piece, one step north*.
+- The game ends when line 20 is written, and the side with more squares wins.
+- A side with no possible order writes any of its 36 anyway, even for a captured piece. That hopeless order is blotted, but a revision can bring it back. A side that has a possible order can't write an impossible one.
 - A revision takes a turn but no line. Its order has to be possible at that line, and different from the old one. The two sides share ink for six.
 - The scribe moves first, and the goose has the quill first.
 - **The quill is lent for three of its holder's turns, and then passes on even if it's unused.** Without this, a side that looked ahead in self-play usually kept the quill all game, and history was seldom revised.
