@@ -31,6 +31,15 @@ pub fn open_game(
   tab
 }
 
+pub fn open_on_phone(turns: [Str]) -> BrowserTab {
+  tab = open_blank_tab()
+  tab.add_touch_screen()
+  tab.resize(390, 800)
+  save_game(tab, turns)
+  tab.visit("/")
+  tab
+}
+
 pub fn saved_turns(tab: BrowserTab) -> List<Turn> {
   text = tab.stored(:local, storage_key) else panic("nothing is saved")
   diary.read(text)?.turns else panic("the saved game breaks the rules")
@@ -73,6 +82,7 @@ pub fn place_of(tab: BrowserTab, piece: Str, within: Str = "#yard") -> (Int, Int
 pub fn scores(tab: BrowserTab) -> List<Text> { tab.texts(css(".score strong")) }
 pub fn status(tab: BrowserTab) -> Text { tab.texts(css(".prompt p")).join("") }
 pub fn date(tab: BrowserTab) -> Text { tab.texts(css(".date")).join("") }
+pub fn hopeless_order(tab: BrowserTab) -> Text? { tab.texts(css(".hopeless output")).first() }
 pub fn quill(tab: BrowserTab) -> Text { tab.texts(css(".inkstand p")).join("") }
 
 // Turns in which gray and white pace up and down, so that each side holds four squares.

@@ -5,7 +5,7 @@ import ./rules/revision { Revision }
 import ./rules/search { Survey }
 import ./rules/yard { Steps }
 
-table steps_text(steps: Steps) -> Str {
+pub table steps_text(steps: Steps) -> Str {
   1 => "one step"
   2 => "two steps"
   3 => "three steps"

@@ -1,5 +1,5 @@
 // What the scribe is in the middle of doing: the piece in hand, the order being pointed at, and any
-// revision that's being drafted.
+// revision that's being drafted or hopeless order that's being composed.
 import ../rules/game { Turn }
 import ../rules/order { Order, Piece, all_orders }
 import ../rules/revision { Revision }
@@ -7,9 +7,13 @@ import ./session
 
 pub data Draft { line: Size, order: Order? = none }
 
+const first_hopeless = Order { piece: :gray, steps: 1, direction: :north }
+pub const write_hopeless_id: HtmlName = "write-hopeless"
+
 var picked: Piece? = none
 var pointed: Order? = none
 var begun: Draft? = none
+var composed = first_hopeless
 
 pub live revisable_lines: List<Size> = List
   .filled_by(session.game.history.size(), line => Size(line))
@@ -47,11 +51,21 @@ pub live proposal: Revision? = if @draft is some(found) and @aim is some(order) 
   none
 }
 
-// A draft is about one position, so it's dropped if another tab or a new game changes that.
-task drop_stale_draft {
+// With no possible order, the scribe still has to fill the line, and may write any order at all.
+pub live hopeless: Order? = if session.is_scribes_turn
+    and @draft is none
+    and session.game.is_stuck() {
+  @composed
+} else {
+  none
+}
+
+// A draft or a hopeless order is about one position, so it's dropped when that changes.
+task drop_stale_choices {
   restart on session.game
 
   put_down_quill()
+  @composed = first_hopeless
 }
 
 fn is_option(order: Order) -> Bool {
@@ -74,11 +88,16 @@ pub fn point_at(order: Order?) { @pointed = order }
 
 pub fn target_id(order: Order) -> HtmlName { "target-{order.steps}-{order.direction.name}" }
 
-// Points at an order and gives its square the focus, so that Enter will choose it.
+// Puts an order on show and gives its button the focus, so that Enter will choose it.
 pub fn reach_for(order: Order) {
-  pick(order.piece)
-  point_at(order)
-  Window.focus(target_id(order))
+  if @hopeless is none {
+    pick(order.piece)
+    point_at(order)
+    Window.focus(target_id(order))
+  } else {
+    compose(order)
+    Window.focus(write_hopeless_id)
+  }
 }
 
 // A new order is written at once, but a revision waits to be confirmed.
@@ -89,8 +108,11 @@ pub fn choose(order: Order) {
   @begun = Draft { line: found.line, order }
 }
 
-// With no possible order, the scribe still has to fill the line.
-pub fn give_hopeless_order() { choose(Order { piece: :gray, steps: 1, direction: :north }) }
+pub fn compose(order: Order) { @composed = order }
+
+pub fn give_hopeless_order() {
+  if @hopeless is some(order) { take_turn(:write(order)) }
+}
 
 pub fn begin_draft(line: Size) {
   @picked = session.game.history.orders.get(line)?.piece

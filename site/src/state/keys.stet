@@ -1,7 +1,7 @@
 // Playing from the keyboard.
 import widgets/shortcuts { Command }
-import ../rules/order { Piece }
-import ../rules/yard { Direction }
+import ../rules/order { Order, Piece }
+import ../rules/yard { Direction, max_steps }
 import ./hand
 import ./owl
 import ./session
@@ -29,7 +29,7 @@ var listener = shortcuts.Listener()
 pub fn press(event: KeyEvent) {
   pressed = @listener.press(event, commands) else return
   match pressed {
-    :pick(piece) => if hand.can_move(piece) { hand.pick(piece) }
+    :pick(piece) => pick(piece)
     :reach(direction) => reach(direction)
     :quill => if hand.draft is none { hand.take_up_quill() }
     :earlier => if hand.earlier_line is some(line) { hand.begin_draft(line) }
@@ -43,8 +43,18 @@ pub fn press(event: KeyEvent) {
   }
 }
 
+fn pick(piece: Piece) {
+  if hand.hopeless is some(shown) { return hand.reach_for(Order { ..shown, piece }) }
+  if hand.can_move(piece) { hand.pick(piece) }
+}
+
 // Each press in the same direction aims a step further, and then starts again from the nearest.
 fn reach(direction: Direction) {
+  if hand.hopeless is some(shown) {
+    further = if shown.direction == direction { shown.steps % max_steps + 1 } else { 1 }
+    return hand.reach_for(Order { ..shown, steps: further, direction })
+  }
+
   ahead = hand.options.filter(order => order.piece == hand.piece and order.direction == direction)
   steps = if hand.aim is some(aim) and aim.direction == direction { aim.steps } else { 0 }
   order = ahead.first_where(next => next.steps > steps) else ahead.first() else return

@@ -9,7 +9,14 @@ import ../words
 import ./farmyard { Farmyard, Trail }
 
 pub view Playfield() {
-  <div class="playfield" class.past={hand.draft is not none or session.replayed is not none}>
+  live is_routed =
+    Piece.all.all(piece => piece.side == :goose or session.game.board().place(piece) is none)
+
+  <div
+    class="playfield"
+    class.routed={@is_routed}
+    class.past={hand.draft is not none or session.replayed is not none}
+  >
     <Farmyard board={scene.board} label="The yard: {words.score_text(scene.board)}">
       <Trails/>
     </Farmyard>

@@ -31,7 +31,9 @@ pub view RulesDialog(on.close) {
       <li>
         "A piece can’t cross the fence, an obstacle or another piece. But if its last step lands on a rival, that rival is captured."
       </li>
-      <li>"If no order of yours is possible, you write one anyway, and it’s blotted."</li>
+      <li>
+        "If no order of yours is possible, and only then, you write a hopeless one: any of your pieces, even a captured one, one to three steps in any direction. It’s blotted, but a later revision may bring it back."
+      </li>
       <li>"The game ends when line {record_lines} is written. The side with more squares wins."</li>
     </ul>
     <h3>"The quill"</h3>
@@ -49,7 +51,9 @@ pub view RulesDialog(on.close) {
     </ul>
     <details>
       <summary>"Playing by keyboard"</summary>
-      <p>"Press an arrow again to go further, and Enter to choose the square."</p>
+      <p>
+        "Press an arrow again to go further, and Enter to choose the square. The same keys choose a hopeless order, and Enter writes it."
+      </p>
       <shortcuts.Sheet commands={keys.commands}/>
     </details>
     <footer><button class="primary" on.click={on.close()}>"Back to the yard"</button></footer>

@@ -7,10 +7,12 @@ import ../state/owl
 import ../state/session
 import ../words
 import ./figures { Owl, Quill }
+import ./hopeless { HopelessChooser }
 
 pub view Prompt() {
   <div class="prompt" tabindex="-1">
     <p role="status"><Situation/></p>
+    if hand.hopeless is some(order) { <HopelessChooser order={order}/> }
     <div class="row">
       if session.game.is_over() {
         <button class="primary" on.click={session.play_again()}>"Play again"</button>
@@ -49,7 +51,11 @@ view Situation() {
     }
   } else if session.game.is_stuck() {
     <strong>"No order of yours is possible."</strong>
-    " Any that you write now is blotted from the start."
+    if session.game.ink_left() > 0 and session.game.lines_left() > 1 {
+      " The one you write will be blotted, but a revision could bring it back."
+    } else {
+      " The one you write will be blotted."
+    }
   } else {
     <strong>"Your turn."</strong>
     " {turn_news(session.game, session.turns.last())}"
@@ -78,8 +84,10 @@ view TurnButtons() {
       <Quill class="emblem"/>"Take up the quill"
     </button>
   }
-  if session.game.is_stuck() {
-    <button on.click={hand.give_hopeless_order()}>"Write a hopeless order"</button>
+  if hand.hopeless is not none {
+    <button id={hand.write_hopeless_id} on.click={hand.give_hopeless_order()}>
+      "Write a hopeless order"
+    </button>
   }
   if owl.has_anything_to_say {
     <button aria-busy={owl.consult.running} on.click={owl.consult()}>

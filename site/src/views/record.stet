@@ -65,11 +65,11 @@ fn struck_from(line: Size) -> Order? {
   session.revisions.last_where(revision => revision.line == line)?.struck()
 }
 
-// The next line shows the order that the scribe is pointing at, faintly.
+// The next line shows the order that the scribe is pointing at or composing, faintly.
 view BlankLine(line: Size, is_next: Bool) {
   <li class="blank scribe" class.next={is_next} aria-hidden="true">
     <span class="line-number">{line + 1}</span>
-    if is_next and hand.draft is none and hand.aim is some(order) {
+    if is_next and hand.draft is none and (hand.hopeless else hand.aim) is some(order) {
       <Portrait piece={order.piece} class="portrait"/>
       <span class="order">"{words.order_text(order)}…"</span>
     }
