@@ -1,5 +1,5 @@
 import test_tabs { css, wait }
-import ./pages { ambush, open_game, pacing, rout, scores, written_orders }
+import ./pages { ambush, hopeless_order, open_game, pacing, rout, scores, written_orders }
 
 with test_tabs
 
@@ -55,14 +55,30 @@ test "the owl calls just the better of its order and its revision the wisest" {
   expect quiet.count(css(".suggestion")) == 2
 }
 
-test "the owl offers a scribe with no pieces a revision, or else nothing" {
+test "the owl offers a hopeless order beside its revision, and leaves the scribe to write it" {
   tab = open_game(rout)
   tab.click("Ask the owl")
   wait(1s)
-  expect tab.texts(css(".suggestion .kind")) == ["Rewrite line 1 (wisest)"]
+  expect tab.texts(css(".suggestion .kind")) == ["Write", "Rewrite line 1 (wisest)"]
+  expect tab.texts(css(".suggestion small"))[0] == "you 5, goose 12"
+  [offered, rewrite] = tab.texts(css(".suggestion i")) else panic("there are two suggestions")
+  expect rewrite == "Blue piece, two steps north" and hopeless_order(tab) != "{offered}."
 
-  unarmed = open_game(rout + ["gray 1 north", "red 1 south", "gray 1 north", "red 1 north"])
-  expect unarmed.is_visible("Write a hopeless order") and not unarmed.is_visible("Ask the owl")
+  record = written_orders(tab)
+  tab.click(css(".favored"))
+  expect tab.is_visible("Rewrite history")
+  tab.click(css(".suggestion:not(.favored)"))
+  expect not tab.is_visible("Rewrite history") and written_orders(tab) == record
+  expect hopeless_order(tab) == "{offered}."
+  tab.click("Write a hopeless order")
+  expect written_orders(tab) == record + ["{offered}."]
+}
+
+test "without the quill, the owl's hopeless order is the wisest" {
+  tab = open_game(rout + ["gray 1 north", "red 1 south", "gray 1 north", "red 1 north"])
+  if each(true, false) { tab.click("Ask the owl") } else { tab.press("o") }
+  wait(1s)
+  expect tab.texts(css(".suggestion :is(.kind, small)")) == ["Write (wisest)", "you 5, goose 13"]
 }
 
 test "the owl's new order is written as a new line, even if a draft was open" {

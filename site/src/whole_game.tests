@@ -111,7 +111,6 @@ fn expect_true_preview(tab: BrowserTab, standing: [Text], obstacles: [(Int, Int)
 
 // Takes the owl's revision whenever there is one, so that the record changes as much as it can.
 fn take_turn(tab: BrowserTab, obstacles: [(Int, Int)]) {
-  if not tab.is_visible("Ask the owl") { return tab.click("Write a hopeless order") }
   standing = written_orders(tab)
   tab.click("Ask the owl")
   wait(100ms)
@@ -123,7 +122,7 @@ fn take_turn(tab: BrowserTab, obstacles: [(Int, Int)]) {
 }
 
 // One of these shows once the goose has answered and any replay has finished.
-const turn_buttons: List<Str> = ["Ask the owl", "Write a hopeless order", "Play again"]
+const turn_buttons: List<Str> = ["Ask the owl", "Play again"]
 
 // Checks the yard at each line of any replay, and when it's the scribe's turn again.
 fn watch_round(tab: BrowserTab, obstacles: [(Int, Int)]) {

@@ -35,7 +35,7 @@ pub fn press(event: KeyEvent) {
     :earlier => if hand.earlier_line is some(line) { hand.begin_draft(line) }
     :later => if hand.later_line is some(line) { hand.begin_draft(line) }
     :rewrite => hand.confirm_draft()
-    :owl => if owl.has_anything_to_say { owl.consult() }
+    :owl => if session.is_scribes_turn { owl.consult() }
     :escape => {
       hand.put_down_quill()
       session.skip_replay()

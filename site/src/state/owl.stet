@@ -17,9 +17,6 @@ pub live counsel: Survey? = if @answer is some((game, survey)) and game == sessi
   none
 }
 
-pub live has_anything_to_say =
-  session.is_scribes_turn and not (session.game.is_stuck() and hand.revisable_lines.is_empty())
-
 task forget_counsel {
   restart on session.game
 
@@ -34,7 +31,7 @@ pub action consult() {
   @answer = (game, survey)
 }
 
-// Shows a turn on the yard, and leaves it to the scribe to take.
+// Puts a turn on show, and leaves it to the scribe to take.
 pub fn show(turn: Turn) {
   match turn {
     :write(order) => {

@@ -12,7 +12,7 @@ pub view Counsel(survey: Survey) {
       <Owl class="owl"/>
       <span><b>"The Owl"</b> " weighed {words.effort_text(survey)}, and the goose’s replies."</span>
     </p>
-    if survey.best_order is some(best) and not session.game.is_stuck() {
+    if survey.best_order is some(best) {
       <Suggestion turn={best.turn} is_favored={survey.choice() == best.turn}/>
     }
     if survey.best_revision is some(best) {

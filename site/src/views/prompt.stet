@@ -89,11 +89,9 @@ view TurnButtons() {
       "Write a hopeless order"
     </button>
   }
-  if owl.has_anything_to_say {
-    <button aria-busy={owl.consult.running} on.click={owl.consult()}>
-      <Owl class="emblem"/>"Ask the owl"
-    </button>
-  }
+  <button aria-busy={owl.consult.running} on.click={owl.consult()}>
+    <Owl class="emblem"/>"Ask the owl"
+  </button>
 }
 
 view DraftButtons(draft: Draft) {
