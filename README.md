@@ -81,7 +81,8 @@ The compiler also checks that only `session.play` and `session.start` write to t
 ## What's only tested
 
 - That the page plays the bird that was chosen, and never plays a turn that was thought out for another game. That the owl looks two turns ahead, and favors the better of its suggestions.
-- That no turn is taken while a different order is on show.
+- That no turn is taken while a different order is on show, and that the page offers just the turns that the rules allow, including all 36 hopeless orders.
+- When the page scrolls, and what's then in view.
 - That a replay runs to its end, whenever tabs are opened, reloaded or closed.
 - That no turn is counted twice when the page says how many were weighed.
 - The browser's storage, including a damaged save, full storage and two tabs.

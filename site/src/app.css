@@ -50,5 +50,5 @@ section { display: flex; flex-direction: column }
   header button { padding-inline: 0.45rem; font-size: 0.9rem }
   h1 { font-size: clamp(0.95rem, 4.6vw, 1.5rem) }
   h1 del { display: none }
-  main { grid-template: "yard" "margin" "record" / minmax(0, 1fr); gap: 0.8rem; padding: 0.7rem 0.6rem }
+  main { grid-template: "yard" "record" "margin" / minmax(0, 1fr); gap: 0.8rem; padding: 0.7rem 0.6rem }
 }

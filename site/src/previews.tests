@@ -1,6 +1,7 @@
 // A turn can't be taken back, so it has to be the one that the page was showing.
-import test_tabs { BrowserTab, css, open_tab }
-import ./pages { ambush, open_game, saved_turns, status, written_orders }
+import random
+import test_tabs { BrowserTab, css, open_tab, wait }
+import ./pages { ambush, hopeless_order, open_game, rout, saved_turns, status, written_orders }
 import ./rules/order { Piece }
 import ./rules/yard { Direction }
 import ./words
@@ -58,17 +59,18 @@ fn make(tab: BrowserTab, gesture: Gesture) {
   }
 }
 
-// The order that the page is previewing, as a new line or under the yard in a draft.
+// The order that the page is previewing, under the yard or as a new line.
 fn shown_order(tab: BrowserTab) -> Text? {
+  if hopeless_order(tab) is some(sentence) { return sentence.cut('.').0 }
   if status(tab).contains("You’d hold") { return status(tab).cut('.').0 }
   tab.texts(css("#record .next .order")).first().map(text => text.replace("…", ""))
 }
 
 // Returns whether the step took a turn.
 fn takes_no_turn_but_the_one_shown(tab: BrowserTab, step: fn()) -> Bool {
-  shown = shown_order(tab)
+  (shown, turn_count) = (shown_order(tab), saved_turns(tab).size)
   step()
-  taken = saved_turns(tab).get(ambush.size) else return false
+  taken = saved_turns(tab).get(turn_count) else return false
   expect shown is none or shown == words.order_text(taken.order())
   true
 }
@@ -99,4 +101,24 @@ test "however a turn is aimed and taken, it's never another than the one shown" 
 
     if is_taken { return }
   }
+}
+
+test "however a hopeless order is arrived at, it's the one shown that's written" {
+  var rng = random.new(each(0..20))
+  tab = open_game(rout)
+  tab.click("Ask the owl")
+  wait(1s)
+  keys = ["g", "b", "p", "up", "right", "down", "left", "q", "escape", "tab"]
+  for _ in 0..8 {
+    match rng.below(4) {
+      0 => tab.click(css(":nth-child({rng.below(2) + 1} of .suggestion)"))
+      1 if hopeless_order(tab) is not none =>
+        tab.click(css(".parts > :nth-child({rng.below(3) + 1}) > :nth-child({rng.below(3) + 1})"))
+      else => tab.press(keys[rng.below(keys.size)])
+    }
+  }
+
+  tab.press("escape")
+  expect saved_turns(tab).size == rout.size and hopeless_order(tab) is not none
+  expect takes_no_turn_but_the_one_shown(tab, () => tab.click("Write a hopeless order"))
 }

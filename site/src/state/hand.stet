@@ -3,6 +3,7 @@
 import ../rules/game { Turn }
 import ../rules/order { Order, Piece, all_orders }
 import ../rules/revision { Revision }
+import ./scrolling
 import ./session
 
 pub data Draft { line: Size, order: Order? = none }
@@ -118,6 +119,7 @@ pub fn begin_draft(line: Size) {
   @picked = session.game.history.orders.get(line)?.piece
   @pointed = none
   @begun = Draft { line }
+  scrolling.show_yard()
 }
 
 pub fn take_up_quill() {

@@ -2,6 +2,7 @@
 import ../rules/game { Game, Turn }
 import ../rules/search { Survey }
 import ./hand
+import ./scrolling
 import ./session
 import ./thinking
 
@@ -29,6 +30,7 @@ pub action consult() {
   game = session.game
   survey = await thinking.aside(() => search.survey(game, depth, 0))
   @answer = (game, survey)
+  scrolling.show_counsel()
 }
 
 // Puts a turn on show, and leaves it to the scribe to take.
@@ -37,6 +39,7 @@ pub fn show(turn: Turn) {
     :write(order) => {
       hand.put_down_quill()
       hand.reach_for(order)
+      scrolling.show_yard()
     }
     :revise(line, order) => {
       hand.begin_draft(line)

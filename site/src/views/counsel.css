@@ -1,4 +1,4 @@
-.counsel { display: grid; gap: 0.35rem; padding-bottom: 0.5rem }
+.counsel { display: grid; gap: 0.35rem; padding-bottom: 0.5rem; scroll-margin-block: 1px }
 p { display: flex; align-items: center; gap: 0.5rem; margin: 0; font-size: 0.9rem; line-height: 1.2 }
 .owl { flex: none; width: 2.6rem; height: 2.6rem }
 

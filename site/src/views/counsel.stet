@@ -2,12 +2,13 @@
 import ../rules/game { Turn }
 import ../rules/search { Survey }
 import ../state/owl
+import ../state/scrolling
 import ../state/session
 import ../words
 import ./figures { Owl }
 
 pub view Counsel(survey: Survey) {
-  <div class="counsel">
+  <div id={scrolling.counsel_id} class="counsel">
     <p>
       <Owl class="owl"/>
       <span><b>"The Owl"</b> " weighed {words.effort_text(survey)}, and the goose’s replies."</span>

@@ -4,6 +4,7 @@
   width: min(100%, max(21rem, 100svh - 15.5rem));
   margin-inline: auto;
   container-type: inline-size;
+  scroll-margin-block: 0.35rem 1px; /* The date sticks out above the yard. */
 }
 
 /* A scribe with no pieces needs more of that room, to choose a hopeless order. */

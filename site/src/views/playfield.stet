@@ -4,6 +4,7 @@ import ../rules/revision { Revision }
 import ../rules/yard { Square }
 import ../state/hand
 import ../state/scene
+import ../state/scrolling
 import ../state/session
 import ../words
 import ./farmyard { Farmyard, Trail }
@@ -13,6 +14,7 @@ pub view Playfield() {
     Piece.all.all(piece => piece.side == :goose or session.game.board().place(piece) is none)
 
   <div
+    id={scrolling.yard_id}
     class="playfield"
     class.routed={@is_routed}
     class.past={hand.draft is not none or session.replayed is not none}

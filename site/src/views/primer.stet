@@ -42,6 +42,9 @@ pub view RulesDialog(on.close) {
         "If you have the quill, you may spend your turn rewriting one of your own lines, as any other order that was possible then. The quill then goes to your rival."
       </li>
       <li>
+        "Choose one of your lines in the record to open a draft, which brings the yard into view. Nothing changes until you press Rewrite history."
+      </li>
+      <li>
         "Every later order is replayed from wherever its piece now stands. One that has become impossible is blotted out, and returns if a later revision makes it possible again."
       </li>
       <li>

@@ -1,6 +1,6 @@
 .prompt { display: grid; align-content: start; gap: 0.5rem; min-height: 5.6rem; text-align: center }
 p { min-height: 2.6em; margin: 0; line-height: 1.3; text-wrap: balance }
-.row { --gap: 0.5rem; justify-content: center }
+.row { --gap: 0.5rem; justify-content: center; scroll-margin-block: 1px }
 .prompt:focus { outline: none }
 .emblem { width: 1.4rem; height: 1.4rem }
 

@@ -4,6 +4,7 @@ import ../rules/board { Board }
 import ../rules/game { Game, Outcome, Turn }
 import ../state/hand { Draft }
 import ../state/owl
+import ../state/scrolling
 import ../state/session
 import ../words
 import ./figures { Owl, Quill }
@@ -13,7 +14,7 @@ pub view Prompt() {
   <div class="prompt" tabindex="-1">
     <p role="status"><Situation/></p>
     if hand.hopeless is some(order) { <HopelessChooser order={order}/> }
-    <div class="row">
+    <div id={scrolling.buttons_id} class="row">
       if session.game.is_over() {
         <button class="primary" on.click={session.play_again()}>"Play again"</button>
       } else if session.replayed is not none {

@@ -1,0 +1,99 @@
+// What's in view after each thing that the scribe does, and when the page must stay where it is.
+import test_tabs { BrowserTab, css, wait }
+import ./pages { ambush, before_ambush, open_game, open_on_phone, rout, save_game, status }
+
+with test_tabs
+
+fn top(tab: BrowserTab, selector: Str) -> F64 { tab.bounding_box(css(selector)).y }
+
+fn is_in_view(tab: BrowserTab, selector: Str, height: Int = 800) -> Bool {
+  tab.bounding_boxes(css(selector)).all(box => box.y >= 0.0 and box.y + box.height <= F64(height))
+}
+
+fn scroll_down(tab: BrowserTab, pixels: F64) {
+  tab.scroll_by(css("h1"), 0.0, pixels)
+  wait(100ms)
+}
+
+test "on a phone, the record comes straight after the yard's buttons" {
+  tab = open_on_phone(ambush)
+  expect top(tab, ".prompt .row")
+    < top(tab, "#record")
+    < top(tab, ".voice")
+    < top(tab, ".comparison")
+}
+
+test "however a draft is opened on a phone, the yard and its buttons come into view" {
+  tab = open_on_phone(ambush)
+  way = each("tap", "q", "]")
+  if way == "]" { tab.press("q") }
+  scroll_down(tab, 450.0)
+  expect not is_in_view(tab, ".playfield")
+
+  if way == "tap" { tab.tap("Revise line 5") } else { tab.press(way) }
+  expect tab.is_visible("Rewrite history") and tab.is_visible("Cancel")
+  expect is_in_view(tab, ".playfield, .date, .prompt button")
+}
+
+test "a draft scrolls nothing if the yard and its buttons are in view" {
+  (width, scrolled) = each((1280, 0.0), (390, 100.0))
+  tab = open_game(ambush)
+  tab.resize(width, 800)
+  scroll_down(tab, scrolled)
+  tab.click("Revise line 5")
+  expect top(tab, ".desk") == -scrolled
+}
+
+test "buttons below the window are brought up, but never at the yard's expense" {
+  (height, has_room) = each((520, true), (380, false))
+  tab = open_game(ambush)
+  tab.resize(390, height)
+  expect not is_in_view(tab, ".prompt button", height: height)
+  tab.press("q")
+  expect is_in_view(tab, ".playfield", height: height)
+  expect is_in_view(tab, ".prompt button", height: height) == has_room
+}
+
+test "the owl's answer comes into view, and pressing a suggestion brings back the yard" {
+  (width, height, has_room) = each((390, 800, true), (800, 700, true), (390, 380, false))
+  tab = open_on_phone(each(ambush, rout))
+  tab.resize(width, height)
+  for suggestion in [".suggestion:not(.favored)", ".favored"] {
+    // A scroll may bring the next button under the finger, and a quick tap there is ignored.
+    tab.tap("Ask the owl")
+    wait(1s)
+    expect is_in_view(tab, ".counsel", height: height)
+
+    tab.tap(css(suggestion))
+    expect is_in_view(tab, ".playfield", height: height)
+    expect is_in_view(tab, ".prompt button", height: height) == has_room
+    wait(1s)
+  }
+}
+
+test "the goose's turn scrolls nothing" {
+  (turns, keys) = each((before_ambush[..4].list(), "b up up up enter"), (rout, "b enter"))
+  tab = open_on_phone(turns)
+  for key in keys.words() { tab.press(key) }
+  scroll_down(tab, 400.0)
+  for _ in 0..12 {
+    wait(500ms)
+    expect top(tab, ".desk") == -400.0
+  }
+
+  expect status(tab).starts_with("Your turn.") or status(tab).starts_with("No order")
+}
+
+test "another tab's turn scrolls nothing, even if it removes the button that had the focus" {
+  tab = open_on_phone(ambush)
+  tab.resize(390, 500)
+  tab.focus(each("Ask the owl", "Gray piece, one step north"))
+  scroll_down(tab, top(tab, "#record"))
+  expect not is_in_view(tab, ":focus", height: 500)
+  before = top(tab, "#record")
+  save_game(tab, ambush + [each("gray 1 north", "1: blue 1 east")])
+  for _ in 0..12 {
+    wait(1s)
+    expect (top(tab, "#record") - before).abs() < 1.0
+  }
+}
