@@ -11,14 +11,28 @@ It's written in Stet, and needs Node 22.15 or later to build. Stet's pages are e
 
 - **To move,** pick a piece and then a numbered square.
 - **With no possible order,** choose a piece, its steps and a direction, and press *Write a hopeless order*. On each such turn, the choice starts at *Gray piece, one step north*.
-- **To revise,** click one of your lines in the record while you have the quill. The yard winds back, and each square shows what going there would do to your lead today. Nothing changes until you press *Rewrite history*.
+- **To revise,** click one of your lines in the record while you have the quill. The yard winds back, and each square shows what going there would do to your lead today. The scoreboard gives today's score beside the wound-back one. Nothing changes until you press *Rewrite history*.
+- **A blot** falls on its line's portrait, and covers none of the words.
 - **No turn is taken while a different order is on show.** If you're previewing another square when you press Enter or *Rewrite history*, that press only brings your own choice back into view.
 - **Two Histories** shows the old record and the new one together, for a draft or for any revision so far. Its slider steps through both.
 - **Ask the owl** runs the goose's search for you, on any turn of yours. It offers its best order, hopeless or not, and its best revision, and calls one of them the wisest. Pressing one only puts it on show.
 - **The page scrolls only for what you do.** Opening a draft or pressing a suggestion brings the yard and its buttons into view, or the yard first if the window is too short for both. Asking the owl brings its answer into view. On a phone, the record comes straight after the yard's buttons.
 - **New game** has three yards, and three opponents who look one, two or three turns ahead. **Rules** lists the keys.
 
-The game is saved in the browser after each turn, and is the same in every tab. Each open tab replays a revision, whichever one made it, and so does a tab that's opened or reloaded before the goose has answered yours. A replay runs to its end unless you skip it, take a turn or start a new game. So a tab that's behind shows the goose's answer once its own replay is over, unless you skipped to that answer in another. The goose's ties are settled by a seed that's saved with the game, so reloading doesn't change its answer.
+The game is saved in the browser after each turn, and is the same in every tab. Each open tab replays a revision, whichever one made it, and so does a tab that's opened or reloaded before the goose has answered yours. A replay runs to its end unless you skip it, take a turn, start a new game or a second try, or go back to the first game. So a tab that's behind shows the goose's answer once its own replay is over, unless you skipped to that answer in another. The goose's ties are settled by a seed that's saved with the game, so reloading doesn't change its answer.
+
+## Going over a game
+
+A finished game offers *Go over the game*, even if it was saved before the page could do that.
+
+- **Turns** are numbered from 1, counting both sides' orders and revisions. *Previous turn*, *Next turn*, a slider and the left and right arrows move through them, without replays. *Done* or Escape leaves.
+- **Each turn is shown as the game stood just after it,** with nothing of later revisions. A chart gives your lead after each turn, and marks revisions and slips.
+- **Going over a game saves nothing,** and affects no other tab. It closes if another tab changes the game, or if you reload.
+- **The owl weighs each of your turns** against the one that it would have called wisest then, two turns ahead, counting pieces as well as squares. One that falls short by two squares or more is a *slip*, and the shortfall is its cost.
+- **With two lines or fewer left,** a turn is a slip only if the owl saw a sure win and this wasn't one. A win is sure if the turn wins at once, or if every reply ends the game in your favor. *A sure win passed up* has no figure, and is worse than any other slip.
+- **Slips are listed worst first,** and the earlier on a tie. Pressing one shows its turn, and brings the yard into view.
+- ***Try this turn again*** resumes play from just before any turn of yours. That second try is marked on the yard and in the result, and is saved, shared and gone over like any game. As long as you repeat the first game's turns, the goose repeats its answers, even in a game that was saved before there were seeds.
+- **The first game is kept,** through reloads and tries begun from other tries. *Back to the first game* drops the try and restores it. *New game* and *Play again* drop both. Starting a try or going back sets off no replay.
 
 ## The rules
 
