@@ -46,6 +46,15 @@ test "a blotted order stays in the record, with its reason" {
   expect holdings(tab) == [".ggg.g", "..g...", "..g...", "..g...", "s.s...", "s.s.s."]
 }
 
+test "a blot covers no word of the record" {
+  tab = open_game(rout + ["gray 1 north", "red 1 south"])
+  tab.resize(each(340, 390, 800, 1280, 2400), each(600, 1400))
+  wait(1s)
+  blot = tab.bounding_box(css("#record .blot"))
+  wordings = tab.bounding_boxes(css("#record :is(.line-number, .wording, .note)"))
+  expect blot.width > 24.0 and not wordings.any(box => box.overlaps(blot))
+}
+
 test "a reload in the middle of the goose's turn loses nothing" {
   tab = open_tab("/")
   tab.click("Gray piece, three steps north")

@@ -17,7 +17,7 @@ li {
 
 .line-number { flex: 0 0 1.3rem; color: var(--rubric); font-size: 0.85rem; text-align: right }
 .portrait { flex: none; width: 1.5rem; height: 1.5rem }
-.wording { position: relative; display: grid; padding-block: 0.15rem }
+.wording { display: grid; padding-block: 0.15rem }
 .order { color: var(--side-ink); font-style: italic }
 .note { display: grid; flex: 1 1 0; color: var(--rubric); font-size: 0.8rem; text-align: right }
 
@@ -26,18 +26,19 @@ li {
 .blank .order, .blank .portrait { opacity: 0.6 }
 .next { background: #fffaf0a0 }
 
-.blotted .order { color: var(--faded-ink); text-decoration: line-through 2px var(--ink) }
+.blotted .order { color: var(--faded-ink); text-decoration: line-through 1px #33261a70 }
 .blotted .portrait { opacity: 0.4 }
 .blotted .note { color: var(--faded-ink) }
 
+/* The blot falls on the portrait, since the words are needed to bring the order back. */
 .blot {
   position: absolute;
-  bottom: -0.6rem;
-  left: 2.6rem;
-  width: 2.3rem;
-  height: 2.3rem;
+  top: calc(50% - 0.95rem);
+  left: 1.4rem;
+  width: 1.9rem;
+  height: 1.9rem;
   fill: #201a26;
-  animation: splash 0.35s cubic-bezier(0.2, 1.8, 0.5, 1);
+  animation: splash 0.35s cubic-bezier(0.2, 1.4, 0.5, 1);
 }
 
 del { color: var(--faded-ink); font-size: 0.75rem; line-height: 1; text-decoration-color: var(--rubric) }

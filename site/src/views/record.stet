@@ -37,10 +37,10 @@ view Entry(line: Size, order: Order, fate: Fate) {
   >
     <span class="line-number">{line + 1}</span>
     <Portrait piece={order.piece} class="portrait"/>
+    if fate.is_blotted() { <Blot line={line}/> }
     <span class="wording">
       if struck_from(line) is some(struck) { <del>"{words.order_text(struck)}."</del> }
       <span class="order">"{words.order_text(order)}."</span>
-      if fate.is_blotted() { <Blot line={line}/> }
     </span>
     <small class="note">
       if @has_returned { <b>"restored"</b> }
