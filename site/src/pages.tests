@@ -80,6 +80,7 @@ pub fn place_of(tab: BrowserTab, piece: Str, within: Str = "#yard") -> (Int, Int
 }
 
 pub fn scores(tab: BrowserTab) -> List<Text> { tab.texts(css(".score strong")) }
+pub fn todays_scores(tab: BrowserTab) -> List<Text> { tab.texts(css(".score .today")) }
 pub fn status(tab: BrowserTab) -> Text { tab.texts(css(".prompt p")).join("") }
 pub fn date(tab: BrowserTab) -> Text { tab.texts(css(".date")).join("") }
 pub fn hopeless_order(tab: BrowserTab) -> Text? { tab.texts(css(".hopeless output")).first() }

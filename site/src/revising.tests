@@ -1,7 +1,7 @@
 import test_tabs { becomes_true, css, wait }
 import ./pages {
   ambush, before_ambush, blotted_lines, holdings, open_game, pacing, place_of, quill, scores,
-  status, storage_key, written_orders,
+  status, storage_key, todays_scores, written_orders,
 }
 
 with test_tabs
@@ -25,6 +25,18 @@ test "a draft winds the yard back, and prices each square by the whole replay" {
   // or up to three east now that blue has left.
   expect tab.texts(css(".target")) == ["+1", "+2", "0", "0", "+1"]
   expect tab.is_disabled("Rewrite history")
+}
+
+test "a draft's scoreboard has today's score too, whichever square is chosen" {
+  tab = open_game(ambush)
+  expect todays_scores(tab) == []
+  tab.click("Revise line 3")
+  expect scores(tab) == ["5", "4"] and todays_scores(tab) == ["today 5", "today 7"]
+  tab.click("Earlier line")
+  tab.click("Blue piece, one step east")
+  expect scores(tab) == ["3", "3"] and todays_scores(tab) == ["today 5", "today 7"]
+  tab.click("Cancel")
+  expect scores(tab) == ["5", "7"] and todays_scores(tab) == []
 }
 
 test "a blotted order returns when a revision makes it possible again" {

@@ -6,13 +6,19 @@ p { margin: 0; line-height: 1 }
 .score small { display: block; font-size: 0.9rem; font-variant-caps: small-caps }
 .score strong { font-size: 2.2rem }
 
-.portrait {
+.portrait, .today {
   flex: none;
+  order: -1;
   width: clamp(2.2rem, 9vw, 3.3rem);
+  min-height: clamp(2.2rem, 9vw, 3.3rem);
   padding: 0.2rem;
   border-radius: 0.6rem;
   background: var(--side-wash);
 }
+
+.today { display: grid; place-content: center; align-self: stretch; color: var(--ink); text-align: center }
+.today small { color: inherit; font-size: clamp(0.8rem, 3vw, 0.95rem); font-variant-caps: normal }
+.today b { margin-top: 0.15rem; font-size: 1.4rem }
 
 .inkstand { position: relative; display: grid; align-content: center; justify-items: center; gap: 0.45rem }
 .inkstand p { color: var(--side-ink); font-size: 0.92rem; white-space: nowrap }

@@ -1,6 +1,7 @@
 // The squares that each side holds, with the quill and the ink between them.
 import ../rules/game { Game, max_revisions }
 import ../rules/order { Piece }
+import ../state/hand
 import ../state/scene
 import ../state/session
 import ./figures { Portrait, Quill }
@@ -15,8 +16,13 @@ pub view Scoreboard() {
 
 view Score(piece: Piece, name: Str, squares: Int) {
   <div class="score {piece.side.name}">
-    <Portrait piece={piece} class="portrait"/>
     <p><small>{name}</small> <strong>{squares}</strong></p>
+    // A draft winds the score back, but its squares are priced against today's.
+    if hand.draft is none {
+      <Portrait piece={piece} class="portrait"/>
+    } else {
+      <p class="today"><small>"today"</small> " " <b>{session.game.board().score(piece.side)}</b></p>
+    }
   </div>
 }
 
