@@ -1,6 +1,6 @@
 // What the page tests share: opening a game part of the way through, and reading the page back.
 import json
-import test_tabs { BrowserTab, css, open_blank_tab }
+import test_tabs { BrowserTab, css, open_blank_tab, role }
 import ./rules/diary { Diary }
 import ./rules/game { Turn }
 import ./rules/helpers { turn }
@@ -108,3 +108,23 @@ pub const rout: List<Str> = [
   "gray 1 east", "gold 3 south", "blue 1 east", "gold 2 south", "plum 1 east", "gold 2 west",
   "plum 3 north", "white 2 south",
 ]
+
+pub fn ink(tab: BrowserTab) -> Text { tab.name_of(css(".drops")) }
+pub fn position(tab: BrowserTab) -> Text { tab.texts(css(".stepper b")).join("") }
+
+// Goes over the game that's finished in this tab, and shows one of its turns.
+pub fn go_to_turn(tab: BrowserTab, number: Int) {
+  if tab.is_visible("Go over the game") { tab.click("Go over the game") }
+  tab.type("Turn on show", "{number}")
+}
+
+// All that's shown of a position, whether it's being played or gone over.
+pub fn standing(tab: BrowserTab) -> List<List<Text>> {
+  [
+    holdings(tab),
+    tab.texts(css("#yard .piece, .scoreboard, #record header, #record .entry, .comparison")),
+    tab.texts(role(:tab)),
+    blotted_lines(tab),
+    [ink(tab)],
+  ]
+}

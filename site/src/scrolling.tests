@@ -1,6 +1,7 @@
 // What's in view after each thing that the scribe does, and when the page must stay where it is.
 import test_tabs { BrowserTab, css, wait }
 import ./pages { ambush, before_ambush, open_game, open_on_phone, rout, save_game, status }
+import ./rules/helpers { squandered }
 
 with test_tabs
 
@@ -69,6 +70,22 @@ test "the owl's answer comes into view, and pressing a suggestion brings back th
     expect is_in_view(tab, ".prompt button", height: height) == has_room
     wait(1s)
   }
+}
+
+test "going over a game on a phone keeps the yard and the stepping buttons in view, and still" {
+  set_time_limit(2m)
+  tab = open_on_phone(squandered)
+  scroll_down(tab, 450.0)
+  tab.tap("Go over the game")
+  wait(1s)
+  place = tab.bounding_box(css(".stepper"))
+  for _ in squandered {
+    tab.tap("Next turn")
+    expect is_in_view(tab, ".scoreboard, .playfield, .stepper button")
+    expect tab.bounding_box(css(".stepper")) == place
+  }
+
+  expect tab.is_disabled("Next turn")
 }
 
 test "the goose's turn scrolls nothing" {

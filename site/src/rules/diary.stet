@@ -25,6 +25,14 @@ pub spec fn played(yard: Yard, turns: [Turn]) -> Game? {
   if game.allows(last) { game.after(last) } else { none }
 }
 
+// A game by the rules was one after each of its turns.
+pub proof fn was_played(yard: Yard, turns: [Turn], count: Size) {
+  require count <= turns.size
+  claim played(yard, turns) is none or played(yard, turns[..count]) is not none
+
+  if count < turns.size { was_played(yard, turns[..turns.size - 1], count) }
+}
+
 // Each revision is listed once, in order, with the histories from just before and after its turn.
 spec fn are_revisions_in(revisions: [Revision], yard: Yard, turns: [Turn]) -> Bool {
   last = turns.last() else return revisions.is_empty()
@@ -58,6 +66,19 @@ pub fn Diary.story(self) -> Story? {
   }
 
   Story { game, revisions }
+}
+
+// The game as it stood after its first `count` turns, which knows nothing of the later ones.
+pub fn Diary.up_to(self, count: Size) -> Diary {
+  require count <= @turns.size
+  claim result.turns == @turns[..count]
+  claim result.yard == @yard and result.opponent == @opponent and result.seed == @seed
+
+  // The page can draw every earlier moment of a game that it can draw.
+  claim @story() is none or result.story() is not none
+
+  proof was_played(@yard, @turns, count)
+  Diary { yard: @yard, opponent: @opponent, seed: @seed, turns: @turns[..count] }
 }
 
 // Adds a turn that was chosen with `seen` in view. Returns false if it isn't allowed, or if the

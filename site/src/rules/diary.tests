@@ -1,6 +1,4 @@
-import ./helpers { game_after, turn }
-
-fn diary_of(turns: [Str]) -> Diary { Diary { turns: turns.map(words => turn(words)) } }
+import ./helpers { diary_of, game_after, turn }
 
 test "a diary gives back its game, and both histories of each revision" {
   turns = ["blue 2 north", "gold 1 south", "gray 1 north", "2: red 1 south", "1: blue 1 east"]

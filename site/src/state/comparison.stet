@@ -23,7 +23,7 @@ pub live lines_played: Size = {
 }
 
 task follow_latest {
-  restart on session.revisions.size, hand.draft?.line
+  restart on session.revisions.size, hand.draft?.line, session.review?.count
 
   @chosen = none
   @cursor = none

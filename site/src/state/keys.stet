@@ -24,9 +24,23 @@ pub const commands: List<Command<Action>> = [
   Command { id: :escape, label: "Cancel, or skip a replay", keys: "escape" },
 ]
 
+pub type ReviewAction = step(Int) | done
+
+pub const review_commands: List<Command<ReviewAction>> = [
+  Command { id: :step(-1), label: "Previous turn", keys: "left" },
+  Command { id: :step(1), label: "Next turn", keys: "right" },
+  Command { id: :done, label: "Done", keys: "escape" },
+]
+
 var listener = shortcuts.Listener()
 
+// Tabs and sliders use the arrow keys themselves, so those mustn't also aim a piece or step a turn.
+pub fn keep_arrows(event: KeyEvent) {
+  if event.key.starts_with("Arrow") { event.stop_propagation() }
+}
+
 pub fn press(event: KeyEvent) {
+  if session.review is not none { return press_in_review(event) }
   pressed = @listener.press(event, commands) else return
   match pressed {
     :pick(piece) => pick(piece)
@@ -40,6 +54,14 @@ pub fn press(event: KeyEvent) {
       hand.put_down_quill()
       session.skip_replay()
     }
+  }
+}
+
+fn press_in_review(event: KeyEvent) {
+  pressed = @listener.press(event, review_commands) else return
+  match pressed {
+    :step(turns) => session.step(turns)
+    :done => session.close_review()
   }
 }
 

@@ -18,7 +18,14 @@ live saved =
 var replaying: Diary? = none
 var last_skipped: Diary? = none
 
-live shown: Diary = @replaying else @saved.value
+// A finished game that's being gone over in this tab, and how many of its turns are on show.
+pub data Review { diary: Diary, count: Size }
+pub var review: Review? = none
+
+// The rest of the page only sees this diary, so a review can't give away a later revision.
+live shown: Diary =
+  @review.map(open => open.diary.up_to(open.count)) else @replaying else @saved.value
+
 live story = @shown.story() else panic("only games by the rules are read or saved")
 
 pub live game = @story.game
@@ -32,7 +39,7 @@ pub var goose_survey: Survey? = none
 // While a revision is being played out on the yard, this is how many lines have been replayed.
 pub var replayed: Size? = none
 
-live is_waiting_for_turn = @replayed is none and not @game.is_over()
+live is_waiting_for_turn = @replayed is none and @review is none and not @game.is_over()
 pub live is_scribes_turn = @is_waiting_for_turn and @game.mover == :scribe
 pub live is_gooses_turn = @is_waiting_for_turn and @game.mover == :goose
 
@@ -49,8 +56,24 @@ pub fn start(yard: Yard, opponent: Opponent) {
 
 pub fn play_again() { start(@game.history.yard, @opponent) }
 
+pub fn go_over() {
+  if @game.is_over() { @review = Review { diary: @saved.value, count: 0 } }
+}
+
+// There's nothing to show beyond either end of the game, so the review then stays where it is.
+pub fn show_turn(count: Int) {
+  if edit @review is some(open) and 0 <= count <= open.diary.turns.size { open.count = count }
+}
+
+pub fn step(turns: Int) {
+  if @review is some(open) { show_turn(open.count + turns) }
+}
+
+pub fn close_review() { @review = none }
+
 fn forget_last_turn() {
   stop_replay()
+  close_review()
   @goose_survey = none
 }
 

@@ -6,6 +6,7 @@ import ../rules/revision { Revision }
 import ../rules/yard
 import ../state/comparison
 import ../state/hand
+import ../state/keys { keep_arrows }
 import ../state/session
 import ../words
 import ./farmyard { Farmyard, Outline, Trail }
@@ -35,11 +36,6 @@ pub view Histories(revision: Revision) {
   } else {
     <Comparison revision={revision}/>
   }
-}
-
-// The tabs and the slider use the arrow keys themselves, so those mustn't also aim a piece.
-fn keep_arrows(event: KeyEvent) {
-  if event.key.starts_with("Arrow") { event.stop_propagation() }
 }
 
 view Comparison(revision: Revision) {

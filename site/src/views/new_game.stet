@@ -59,7 +59,7 @@ pub view NewGameDialog(on.close) {
         </div>
       </fieldset>
       <footer>
-        if not session.turns.is_empty() and not session.game.is_over() {
+        if session.review is none and not session.turns.is_empty() and not session.game.is_over() {
           <small>"This ends the game in progress."</small>
         }
         <button type="button" on.click={on.close()}>"Not now"</button>

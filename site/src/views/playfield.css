@@ -10,6 +10,9 @@
 /* A scribe with no pieces needs more of that room, to choose a hopeless order. */
 .routed { width: min(100%, max(21rem, 100svh - 22.5rem)) }
 
+/* So does going over a game. */
+.reviewed { width: min(100%, max(21rem, 100svh - 24.5rem)) }
+
 /* The inset is the farmyard's verge, as a share of its whole width. */
 .squares {
   position: absolute;

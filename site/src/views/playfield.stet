@@ -17,7 +17,10 @@ pub view Playfield() {
     id={scrolling.yard_id}
     class="playfield"
     class.routed={@is_routed}
-    class.past={hand.draft is not none or session.replayed is not none}
+    class.reviewed={session.review is not none}
+    class.past={
+      hand.draft is not none or session.replayed is not none or session.review is not none
+    }
   >
     <Farmyard board={scene.board} label="The yard: {words.score_text(scene.board)}">
       <Trails/>

@@ -9,14 +9,20 @@ import ../state/session
 import ../words
 import ./figures { Owl, Quill }
 import ./hopeless { HopelessChooser }
+import ./review { PastTurn, Stepper, Timeline }
 
 pub view Prompt() {
   <div class="prompt" tabindex="-1">
+    // These come before the words, whose length varies, so that they stay under the finger.
+    if session.review is some(review) { <Stepper review={review}/> }
     <p role="status"><Situation/></p>
     if hand.hopeless is some(order) { <HopelessChooser order={order}/> }
     <div id={scrolling.buttons_id} class="row">
-      if session.game.is_over() {
+      if session.review is not none {
+        <button on.click={session.close_review()}>"Done"</button>
+      } else if session.game.is_over() {
         <button class="primary" on.click={session.play_again()}>"Play again"</button>
+        <button on.click={go_over()}><Owl class="emblem"/>"Go over the game"</button>
       } else if session.replayed is not none {
         <button on.click={session.skip_replay()}>"Skip the replay"</button>
       } else if hand.draft is some(draft) {
@@ -25,11 +31,19 @@ pub view Prompt() {
         <TurnButtons/>
       }
     </div>
+    if session.review is some(review) { <Timeline review={review}/> }
   </div>
 }
 
+fn go_over() {
+  session.go_over()
+  scrolling.show_scores_and_yard()
+}
+
 view Situation() {
-  if session.game.outcome() is some(outcome) {
+  if session.review is not none {
+    <PastTurn/>
+  } else if session.game.outcome() is some(outcome) {
     <Verdict outcome={outcome} board={session.game.board()}/>
   } else if session.replayed is not none and session.revisions.last() is some(revision) {
     author = if revision.author() == :goose { "The goose rewrites" } else { "You rewrite" }

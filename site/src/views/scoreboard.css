@@ -1,4 +1,4 @@
-.scoreboard { display: grid; grid-template-columns: 1fr minmax(0, 12rem) 1fr; gap: 0.4rem }
+.scoreboard { display: grid; grid-template-columns: 1fr minmax(0, 12rem) 1fr; gap: 0.4rem; scroll-margin-block: 0.35rem }
 p { margin: 0; line-height: 1 }
 
 .score { display: flex; align-items: center; gap: 0.4rem; color: var(--side-ink) }

@@ -3,11 +3,12 @@ import ../rules/game { Game, max_revisions }
 import ../rules/order { Piece }
 import ../state/hand
 import ../state/scene
+import ../state/scrolling
 import ../state/session
 import ./figures { Portrait, Quill }
 
 pub view Scoreboard() {
-  <div class="scoreboard">
+  <div id={scrolling.scores_id} class="scoreboard">
     <Score piece={:gray} name="You" squares={scene.board.score(:scribe)}/>
     <Inkstand game={session.game}/>
     <Score piece={:white} name="Goose" squares={scene.board.score(:goose)}/>
@@ -21,7 +22,9 @@ view Score(piece: Piece, name: Str, squares: Int) {
     if hand.draft is none {
       <Portrait piece={piece} class="portrait"/>
     } else {
-      <p class="today"><small>"today"</small> " " <b>{session.game.board().score(piece.side)}</b></p>
+      <p class="today">
+        <small>"today"</small> " " <b>{session.game.board().score(piece.side)}</b>
+      </p>
     }
   </div>
 }
