@@ -7,8 +7,8 @@ import ./minimax { board_standing, standing, true_worth }
 import ./order { Piece, Side }
 
 // Worth is counted in tenths of a square.
-const square_worth = 10
-const victory_worth = 10_000
+pub const square_worth = 10
+pub const victory_worth = 10_000
 const beyond_any_worth = 100_000
 
 pub type Depth = Int where 1 <= it <= 3
@@ -78,6 +78,14 @@ pub fn Survey.choice(self, vanity: Int = 0) -> Turn? {
   }
 
   order.turn
+}
+
+// What one turn is worth to the side that takes it, looking `depth` turns ahead.
+pub fn weigh(game: Game, turn: Turn, depth: Depth) -> Int {
+  require game.allows(turn)
+  claim result == true_worth(game, turn, depth)
+
+  turn_worth(game, turn, depth, -beyond_any_worth, beyond_any_worth)
 }
 
 fn best_of(game: Game, turns: [Turn], depth: Depth) -> Finding? {

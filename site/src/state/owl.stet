@@ -1,13 +1,11 @@
 // The owl runs the goose's search for the scribe, and gives its counsel.
 import ../rules/game { Game, Turn }
 import ../rules/search { Survey }
+import ../rules/verdict
 import ./hand
 import ./scrolling
 import ./session
 import ./thinking
-
-// The owl looks as far as the goose's reply.
-const depth = 2
 
 var answer: (Game, Survey)? = none
 
@@ -28,7 +26,7 @@ pub action consult() {
   restart if running
 
   game = session.game
-  survey = await thinking.aside(() => search.survey(game, depth, 0))
+  survey = await thinking.aside(() => verdict.counsel(game))
   @answer = (game, survey)
   scrolling.show_counsel()
 }
