@@ -2,7 +2,7 @@ import ./state/comparison
 import ./state/keys
 import ./state/owl
 import ./state/session
-import ./views/counsel { Counsel }
+import ./views/counsel { Counsel, Slips }
 import ./views/heckler { Heckler }
 import ./views/histories { Histories }
 import ./views/new_game { NewGameDialog }
@@ -53,7 +53,13 @@ view Page() {
 
 view Margin() {
   <div class="voice">
-    if owl.counsel is some(survey) { <Counsel survey={survey}/> } else { <Heckler/> }
+    if session.review is not none {
+      <Slips/>
+    } else if owl.counsel is some(survey) {
+      <Counsel survey={survey}/>
+    } else {
+      <Heckler/>
+    }
   </div>
   if comparison.revision is some(revision) { <Histories revision={revision}/> } else { <Primer/> }
 }

@@ -113,7 +113,7 @@ test "the keys that play do nothing to a game that's being gone over" {
   tab.focus(css(".prompt"))
   for key in ["q", "b", "up", "enter", "r", "o"] { tab.press(key) }
   wait(2s)
-  expect standing(tab) == before and tab.count(css(".counsel, .date")) == 0
+  expect standing(tab) == before and tab.count(css(".suggestion, .date")) == 0
 }
 
 test "Two Histories keeps its own arrows, and goes back to the latest revision at each step" {

@@ -88,6 +88,19 @@ test "going over a game on a phone keeps the yard and the stepping buttons in vi
   expect tab.is_disabled("Next turn")
 }
 
+test "pressing a slip brings the yard and the stepping buttons into view" {
+  tab = open_on_phone(squandered)
+  (width, height) = each((390, 800), (360, 640), (800, 700))
+  tab.resize(width, height)
+  tab.tap("Go over the game")
+  for number in [17, 7, 7, 23] {
+    wait(1s)
+    tab.tap(css(".slip", showing: "Turn {number}"))
+    expect tab.is_visible("Turn {number} of 26")
+    expect is_in_view(tab, ".scoreboard, .playfield, .stepper button", height: height)
+  }
+}
+
 test "the goose's turn scrolls nothing" {
   (turns, keys) = each((before_ambush[..4].list(), "b up up up enter"), (rout, "b enter"))
   tab = open_on_phone(turns)

@@ -1,8 +1,10 @@
 // How the record and the page put things into words.
 import ./rules/board { Board, Fate }
+import ./rules/game { Turn }
 import ./rules/order { Order }
 import ./rules/revision { Revision }
 import ./rules/search { Survey }
+import ./rules/verdict { Cost }
 import ./rules/yard { Steps }
 
 pub table steps_text(steps: Steps) -> Str {
@@ -16,6 +18,21 @@ pub fn capitalized(name: Str) -> Text { "{name[..1].upper_ascii()}{name[1..]}" }
 // An order as the record has it, such as "Gray piece, two steps north".
 pub fn order_text(order: Order) -> Text {
   "{capitalized(order.piece.name)} piece, {steps_text(order.steps)} {order.direction.name}"
+}
+
+// An order, or a revision such as "Rewrite line 5 as Gray piece, two steps north".
+pub fn turn_text(turn: Turn) -> Text {
+  match turn {
+    :write(order) => order_text(order)
+    :revise(line, order) => "Rewrite line {line + 1} as {order_text(order)}"
+  }
+}
+
+pub fn cost_text(cost: Cost) -> Text {
+  match cost {
+    :sure_win => "a sure win passed up"
+    :tenths(tenths) => "costs {tenths / 10}.{tenths % 10} squares"
+  }
 }
 
 // The note in the margin beside an order. One that simply walks needs none.

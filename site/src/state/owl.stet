@@ -1,7 +1,9 @@
-// The owl runs the goose's search for the scribe, and gives its counsel.
+// The owl runs the goose's search for the scribe, and gives its counsel during a game and its
+// verdict afterward.
+import ../rules/diary { Diary }
 import ../rules/game { Game, Turn }
 import ../rules/search { Survey }
-import ../rules/verdict
+import ../rules/verdict { Slip }
 import ./hand
 import ./scrolling
 import ./session
@@ -44,4 +46,26 @@ pub fn show(turn: Turn) {
       hand.choose(order)
     }
   }
+}
+
+var weighed: (Diary, List<Slip>)? = none
+
+// The slips in the game that's being gone over. It's none until the owl has weighed that very game.
+pub live slips: List<Slip>? = if @weighed is some((diary, found)) and diary == session.review?.diary {
+  found
+} else {
+  none
+}
+
+task weigh_turns {
+  restart on session.review?.diary
+
+  diary = session.review?.diary else return
+  found = await thinking.aside(() => verdict.slips(diary))
+  @weighed = (diary, found)
+}
+
+pub fn show_slip(slip: Slip) {
+  session.show_turn(slip.at + 1)
+  scrolling.show_scores_and_yard()
 }
