@@ -33,6 +33,10 @@ main {
 
 section { display: flex; flex-direction: column }
 #yard { gap: 0.6rem }
+
+/* The owl's verdict makes the margin long, and the record mustn't stretch out of the window with it. */
+.reviewed #record { align-self: start }
+
 .voice { min-height: 10rem; margin-bottom: 0.6rem; border-bottom: 3px double var(--ruling) }
 
 @media (width < 72rem) {

@@ -34,7 +34,7 @@ view Page() {
         <button class="ghost" on.click={@open = :new_game}>"New game"</button>
       </div>
     </header>
-    <main>
+    <main class.reviewed={session.review is not none}>
       <section id="yard" aria-label="The yard">
         <Scoreboard/>
         <Playfield/>

@@ -147,3 +147,32 @@ test "a review outlasts the Rules, and a spell in the background" {
   tab.show()
   expect position(tab) == "Turn 9 of 26"
 }
+
+test "the chart has the lead that the scoreboard gives at each turn, and marks revisions and slips" {
+  set_time_limit(2m)
+  tab = open_game(squandered)
+  leads = List.filled_by(27, number => {
+    go_to_turn(tab, number)
+    [yours, theirs] = scores(tab).filter_map(score => score.to_int()) else panic("two scores")
+    yours - theirs
+  })
+
+  // The turns are spread over 304 units, and the greatest lead is 44 from the middle.
+  reach = leads.map(lead => lead.abs()).max() else 0
+  points = List.filled_by(27, number => "{8 + number * 304 / 26},{52 - leads[number] * 44 / reach}")
+  go_to_turn(tab, 13)
+  wait(1s)
+  expect tab.attribute(css(".timeline polyline"), "points") == points.join(" ")
+  expect tab.attribute(css(".timeline .cursor"), "d") == "M160 0 V104"
+
+  expect tab.count(css(".revision-mark")) == 6 and tab.count(css(".slip-mark")) == 4
+  for (kind, numbers) in [
+    ("revision", [6, 12, 17, 22, 23, 24].list()),
+    ("slip", [7, 11, 17, 23].list()),
+  ] {
+    for number in numbers {
+      expect tab.name_of(css(".{kind}-mark[transform='translate({points[number]})']"))
+        == "Turn {number}: a {kind}"
+    }
+  }
+}

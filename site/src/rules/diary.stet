@@ -81,6 +81,24 @@ pub fn Diary.up_to(self, count: Size) -> Diary {
   Diary { yard: @yard, opponent: @opponent, seed: @seed, turns: @turns[..count] }
 }
 
+pub fn Diary.game_after(self, count: Size) -> Game {
+  require count <= @turns.size and @story() is not none
+  claim result == played(@yard, @turns[..count])
+
+  @up_to(count).story()?.game else panic("a game by the rules was one all along")
+}
+
+// The scribe's lead before the first turn, and then as it stood after each.
+pub fn Diary.leads(self) -> List<Int> {
+  require @story() is not none
+  claim result.size == @turns.size + 1
+  claim every count, lead in result {
+    played(@yard, @turns[..count]) is some(game) and lead == game.board().lead(:scribe)
+  }
+
+  List.filled_by(@turns.size + 1, count => @game_after(count).board().lead(:scribe))
+}
+
 // Adds a turn that was chosen with `seen` in view. Returns false if it isn't allowed, or if the
 // game has moved on since, as it can in another tab.
 pub fn Diary.add(edit self, turn: Turn, seen: Diary, follows_skip: Bool = false) -> Bool {

@@ -92,9 +92,9 @@ fn slip_at(diary: Diary, at: Size) -> Slip? {
   claim result?.cost == cost_at(diary, at)
   claim if result is some(slip) { slip.at == at and is_true_of(slip, diary) }
 
-  story = diary.up_to(at).story() else panic("a game by the rules was one all along")
-  if story.game.mover != :scribe { return none }
-  judge(story.game, at, diary.turns[at])
+  game = diary.game_after(at)
+  if game.mover != :scribe { return none }
+  judge(game, at, diary.turns[at])
 }
 
 fn judge(game: Game, at: Size, taken: Turn) -> Slip? {

@@ -26,5 +26,5 @@ li { display: grid; margin: 0 }
 .slip[aria-current="true"] { border-color: var(--rubric); box-shadow: inset 3px 0 var(--rubric) }
 .cost { color: var(--rubric); font-size: 0.85rem; font-weight: 700 }
 .turn { display: flex; grid-column: 1 / -1; align-items: baseline }
-.turn small { flex: 0 0 2.8rem; color: var(--faded-ink) }
+.turn small { flex: 0 0 3.1rem; color: var(--faded-ink) }
 .measure { color: var(--faded-ink); line-height: 1.2 }

@@ -9,3 +9,10 @@ polyline, circle { fill: none; stroke-width: 2; stroke-linejoin: round }
 polyline.old { stroke-dasharray: 4 3 }
 circle.old { fill: var(--parchment-light) }
 circle.new { fill: var(--rubric) }
+
+.turns { stroke: var(--faded-ink); stroke-width: 1.5 }
+.diamond { fill: var(--ink) }
+.ring { stroke: var(--rubric) }
+.legend { display: flex; justify-content: center; gap: 1rem; color: var(--faded-ink); font-size: 0.85rem }
+.legend span { display: flex; align-items: center; gap: 0.25rem }
+.legend svg { width: 1rem; height: 1rem }

@@ -11,7 +11,7 @@
 .routed { width: min(100%, max(21rem, 100svh - 22.5rem)) }
 
 /* So does going over a game. */
-.reviewed { width: min(100%, max(21rem, 100svh - 24.5rem)) }
+.reviewed { width: min(100%, max(21rem, 100svh - 27.5rem)) }
 
 /* The inset is the farmyard's verge, as a share of its whole width. */
 .squares {

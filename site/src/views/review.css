@@ -1,6 +1,6 @@
 .stepper { display: grid; grid-template-columns: 1fr auto 1fr; align-items: center; gap: 0.4rem }
-.stepper b { width: 6.2rem; white-space: nowrap }
-.stepper button { padding-inline: 0.3rem; white-space: nowrap }
+b { width: 6.2rem; white-space: nowrap }
+button { padding-inline: 0.3rem; white-space: nowrap }
+input { grid-column: 1 / -1; width: 100%; max-width: none; margin: 0 }
 
-.timeline { display: grid }
-input { width: 100%; max-width: none; margin: 0 }
+.timeline { display: grid; gap: 0.2rem; width: min(100%, 22.5rem); margin-inline: auto }

@@ -1,8 +1,10 @@
 // The controls and the words for stepping through a finished game.
 import ../rules/game { Turn }
 import ../state/keys { keep_arrows }
+import ../state/owl
 import ../state/session { Review }
 import ../words
+import ./lead_chart { TurnChart }
 
 fn position_text(review: Review) -> Text {
   if review.count == 0 { return "Before turn 1" }
@@ -16,6 +18,16 @@ pub view Stepper(review: Review) {
     <button disabled={review.count == review.diary.turns.size} on.click={session.step(1)}>
       "Next turn"
     </button>
+    <input
+      type="range"
+      aria-label="Turn on show"
+      aria-valuetext={position_text(review)}
+      min="0"
+      max={review.diary.turns.size}
+      value={Int(review.count)}
+      on.input={session.show_turn(value)}
+      on.keydown={keep_arrows(event)}
+    />
   </div>
 }
 
@@ -51,15 +63,6 @@ fn deed_text(turn: Turn) -> Text {
 
 pub view Timeline(review: Review) {
   <div class="timeline">
-    <input
-      type="range"
-      aria-label="Turn on show"
-      aria-valuetext={position_text(review)}
-      min="0"
-      max={review.diary.turns.size}
-      value={Int(review.count)}
-      on.input={session.show_turn(value)}
-      on.keydown={keep_arrows(event)}
-    />
+    <TurnChart diary={review.diary} slips={owl.slips else []} count={review.count}/>
   </div>
 }
