@@ -14,7 +14,12 @@ pub data Diary is Json {
   turns: List<Turn> = [],
   // The player skipped a replay to get to the latest turn.
   follows_skip: Bool = false,
+  retry: Retry? = none,
 }
+
+// What makes a game a second try. It began with `start` turns already taken, and it keeps the turns
+// of the first game, whose yard, opponent and seed it shares.
+pub data Retry is Json { start: Size, first_turns: List<Turn> }
 
 pub data Story { game: Game, revisions: List<Revision> }
 
@@ -23,6 +28,16 @@ pub spec fn played(yard: Yard, turns: [Turn]) -> Game? {
   last = turns.last() else return Game(yard)
   game = try played(yard, turns[..turns.size - 1])
   if game.allows(last) { game.after(last) } else { none }
+}
+
+// The game is by the rules. If it's a second try, so is the first game, and that's finished.
+pub spec fn is_sound(diary: Diary) -> Bool {
+  played(diary.yard, diary.turns) is not none
+    and if diary.retry is some(retry) {
+      retry.start <= diary.turns.size
+        and played(diary.yard, retry.first_turns) is some(first)
+        and first.is_over()
+    }
 }
 
 // A game by the rules was one after each of its turns.
@@ -78,7 +93,7 @@ pub fn Diary.up_to(self, count: Size) -> Diary {
   claim @story() is none or result.story() is not none
 
   proof was_played(@yard, @turns, count)
-  Diary { yard: @yard, opponent: @opponent, seed: @seed, turns: @turns[..count] }
+  Diary { yard: @yard, opponent: @opponent, seed: @seed, turns: @turns[..count], retry: none }
 }
 
 pub fn Diary.game_after(self, count: Size) -> Game {
@@ -110,8 +125,12 @@ pub fn Diary.add(edit self, turn: Turn, seen: Diary, follows_skip: Bool = false)
   claim @turns == if result { before.turns + [turn] } else { before.turns }
   claim @follows_skip == if result { follows_skip } else { before.follows_skip }
 
+  // Nothing that's played in a second try changes the first game.
+  claim @retry == before.retry
+
   // The page couldn't draw a diary that breaks the rules.
   claim before.story() is none or @story() is not none
+  claim not is_sound(before) or is_sound(self)
 
   is_allowed = self == seen and @story() is some(story) and story.game.allows(turn)
   if not is_allowed { return false }
@@ -120,10 +139,88 @@ pub fn Diary.add(edit self, turn: Turn, seen: Diary, follows_skip: Bool = false)
   true
 }
 
+// The game that a second try was begun from, however many tries ago. Any other is its own.
+pub fn Diary.first_game(self) -> Diary {
+  claim result.yard == @yard and result.opponent == @opponent and result.seed == @seed
+  claim result.turns == (@retry?.first_turns else @turns) and result.retry is none
+
+  Diary { ..self, turns: @retry?.first_turns else @turns, follows_skip: false, retry: none }
+}
+
+fn Diary.is_finished(self) -> Bool { @story() is some(story) and story.game.is_over() }
+
+// Begins a second try from just before one of the scribe's turns in `seen`, which is finished.
+// Returns false if it's no such turn, or if another tab has changed the game.
+pub fn Diary.try_again(edit self, at: Size, seen: Diary) -> Bool {
+  spec before = old self
+  claim result
+    == (before == seen
+      and played(seen.yard, seen.turns) is some(finished)
+      and finished.is_over()
+      and at < seen.turns.size
+      and played(seen.yard, seen.turns[..at])?.mover == :scribe)
+
+  claim @yard == before.yard and @opponent == before.opponent and @seed == before.seed
+  claim if result { @turns == before.turns[..at] and @retry?.start == at } else { self == before }
+  claim if result { @line_to_replay() is none and @interrupts(before) }
+
+  // The first game is never lost, and nor is the try when the page is reloaded.
+  claim @first_game() == before.first_game()
+  claim not is_sound(before) or is_sound(self)
+
+  is_allowed = self == seen and @is_finished() and at < @turns.size
+  if not is_allowed or @game_after(at).mover != :scribe { return false }
+  retry = Retry { start: at, first_turns: @first_game().turns }
+  self = Diary { ..@up_to(at), retry }
+  true
+}
+
+// Drops a second try, however far it has got, and restores the first game. Returns false if this
+// isn't a try at the same first game as `seen`, as when another tab has begun a new one.
+pub fn Diary.go_back(edit self, seen: Diary) -> Bool {
+  spec before = old self
+  claim result == (before.retry is not none and before.first_game() == seen.first_game())
+  claim self == if result { before.first_game() } else { before }
+  claim if result and is_sound(before) {
+    is_sound(self) and @is_finished() and @line_to_replay() is none
+  }
+
+  first = @first_game()
+  if @retry is none or first != seen.first_game() { return false }
+  self = first
+  true
+}
+
+// What came next in the first game, if a second try has repeated all of that game so far.
+pub fn Diary.precedent(self) -> Turn? {
+  claim every turn: Turn {
+    (result == turn)
+      == (@retry is some(retry)
+        and @turns.size < retry.first_turns.size
+        and retry.first_turns[..@turns.size + 1] == @turns + [turn])
+  }
+
+  // The goose would never finish its turn if this were refused.
+  claim if is_sound(self) and result is some(turn) { played(@yard, @turns + [turn]) is not none }
+
+  first_turns = try @retry?.first_turns
+  next = try first_turns.get(@turns.size)
+  proof was_played(@yard, first_turns, @turns.size + 1)
+  if first_turns[..@turns.size] == @turns { next } else { none }
+}
+
+// The line that the latest turn rewrote, unless that turn is from before a second try began.
+pub fn Diary.line_to_replay(self) -> Size? {
+  if @retry?.start == @turns.size { return none }
+  if @turns.last() is some(:revise(line, _)) { line } else { none }
+}
+
 // Whether this diary, which another tab has saved, ends the replay of `earlier`'s latest turn.
 pub fn Diary.interrupts(self, earlier: Diary) -> Bool {
-  spec is_same_game =
-    @yard == earlier.yard and @opponent == earlier.opponent and @seed == earlier.seed
+  spec is_same_game = @yard == earlier.yard
+    and @opponent == earlier.opponent
+    and @seed == earlier.seed
+    and @retry == earlier.retry
 
   // The goose's answer doesn't, unless the player skipped to it. Nor does the same turn again.
   claim every turn: Turn {
@@ -134,12 +231,13 @@ pub fn Diary.interrupts(self, earlier: Diary) -> Bool {
 
   claim if is_same_game and @turns == earlier.turns { not result }
 
-  // A replay never holds back another game, or more than one turn.
+  // A replay never holds back another game or another try, or more than one turn.
   claim result or is_same_game
   claim result or @turns.size <= earlier.turns.size + 1
   claim result or every at, turn in earlier.turns { @turns.get(at) == turn }
 
   if (@yard, @opponent, @seed) != (earlier.yard, earlier.opponent, earlier.seed) { return true }
+  if @retry != earlier.retry { return true }
   if @turns == earlier.turns { return false }
   latest = @turns.last() else return true
   @turns != earlier.turns + [latest] or latest.order().side() == :scribe or @follows_skip
@@ -148,20 +246,24 @@ pub fn Diary.interrupts(self, earlier: Diary) -> Bool {
 // Saved text may have been edited by hand, so it's only trusted if it's a game by the rules.
 pub fn read(text: Str) -> Diary? {
   claim never panics
-  claim if json.try_decode<Diary>(text) is some(diary)
-      and played(diary.yard, diary.turns) is not none {
+  claim if json.try_decode<Diary>(text) is some(diary) and is_sound(diary) {
     result == diary
   } else {
     result is none
   }
 
   diary = try json.try_decode<Diary>(text)
+  if diary.retry is some(retry)
+      and not (retry.start <= diary.turns.size and diary.first_game().is_finished()) {
+    return none
+  }
+
   if diary.story() is none { none } else { diary }
 }
 
 // A game by the rules is never lost by being saved.
 pub proof fn reads_back(diary: Diary) {
-  require played(diary.yard, diary.turns) is not none
+  require is_sound(diary)
 
   claim read(json.encode(diary)) == diary
 }

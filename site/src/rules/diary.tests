@@ -1,4 +1,4 @@
-import ./helpers { diary_of, game_after, turn }
+import ./helpers { diary_of, game_after, squandered, turn }
 
 test "a diary gives back its game, and both histories of each revision" {
   turns = ["blue 2 north", "gold 1 south", "gray 1 north", "2: red 1 south", "1: blue 1 east"]
@@ -41,4 +41,65 @@ test "a replay is interrupted by the player's doing, but not by the goose's answ
   expect Diary { ..answered, follows_skip: true }.interrupts(revised)
   expect diary_of(turns + ["red 1 south", "gray 1 north"]).interrupts(revised)
   expect Diary {}.interrupts(revised) and Diary { ..answered, seed: 1 }.interrupts(revised)
+}
+
+fn retried(take diary: Diary, number: Int) -> Diary {
+  seen = copy diary
+  expect diary.try_again(number - 1, seen)
+  diary
+}
+
+test "a second try keeps the first game, even if it's begun from another try" {
+  first = Diary { ..diary_of(squandered), yard: :rickyard, opponent: :gander, seed: 41 }
+  var diary = retried(first, 23)
+  for words in ["gray 2 south", "gold 3 west"] {
+    seen = copy diary
+    expect diary.add(turn(words), seen)
+  }
+
+  diary = read(json.encode(retried(diary, 7))) else panic("a try reads back")
+  expect diary.turns == first.turns[..6] and diary.retry?.start == 6
+  expect not diary.go_back(Diary { ..first, seed: 42 })
+  expect diary.go_back(retried(first, 1)) and diary == first
+  expect not diary.go_back(first)
+}
+
+test "only a turn of the scribe's in a finished game can be tried again" {
+  (finished, unfinished) = (diary_of(squandered), diary_of(squandered[..25]))
+  var diary = copy finished
+  expect not diary.try_again(7, finished) and not diary.try_again(26, finished)
+  expect not diary.try_again(6, unfinished) and diary == finished
+
+  diary = copy unfinished
+  expect not diary.try_again(6, unfinished) and diary == unfinished
+}
+
+test "a try can't be read unless its first game is finished and by the rules" {
+  turns = diary_of(squandered).turns
+  damaged = each(
+    Retry { start: 6, first_turns: turns[..25] },
+    Retry { start: 6, first_turns: turns[1..] },
+    Retry { start: 8, first_turns: turns },
+  )
+  expect read(json.encode(Diary { turns: turns[..6], retry: damaged })) is none
+}
+
+test "a try follows the first game only until they part" {
+  begun = retried(diary_of(squandered), 7)
+  expect Diary { ..begun, turns: begun.turns + [turn("plum 2 north")] }.precedent()
+    == turn("gold 3 west")
+  expect Diary { ..begun, turns: begun.turns + [turn("plum 1 north")] }.precedent() is none
+  expect diary_of(squandered[..7]).precedent() is none
+}
+
+test "a try replays its own revisions, but not the one that it began after" {
+  expect diary_of(squandered[..6]).line_to_replay() == 3
+  begun = retried(diary_of(squandered), 7)
+  expect begun.line_to_replay() is none
+  expect Diary { ..begun, turns: begun.turns + [turn("5: gray 3 east")] }.line_to_replay() == 4
+}
+
+test "going back interrupts a replay, even if the first game has just one more turn, the goose's" {
+  first = diary_of(squandered)
+  expect first.interrupts(Diary { ..retried(first, 25), turns: first.turns[..25] })
 }
