@@ -1,8 +1,9 @@
 import test_tabs { css, open_tab, wait }
 import ./pages {
-  ambush, before_ambush, blotted_lines, holdings, open_game, pacing, place_of, quill, rout,
+  ambush, before_ambush, blotted_lines, go_to_turn, holdings, open_game, pacing, place_of, quill, rout,
   save_game, scores, status, storage_key, written_orders,
 }
+import ./rules/helpers { squandered }
 import ./rules/opponent { Opponent }
 
 with test_tabs
@@ -224,6 +225,16 @@ test "the page fits a phone, a tablet and a laptop" {
     tab.resize(width, 800)
     expect not tab.overflows_horizontally(css("html"))
       and not tab.overflows_horizontally(css("#record"))
+  }
+}
+
+test "so does a game that's being gone over" {
+  tab = open_game(squandered)
+  go_to_turn(tab, 23)
+  wait(1s)
+  for width in [340, 390, 800, 1160] {
+    tab.resize(width, 800)
+    expect not tab.overflows_horizontally(css("html, .stepper, .stepper button, .slip"))
   }
 }
 

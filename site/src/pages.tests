@@ -31,11 +31,11 @@ pub fn open_game(
   tab
 }
 
-pub fn open_on_phone(turns: [Str]) -> BrowserTab {
+pub fn open_on_phone(turns: [Str], opponent: Opponent = :gosling) -> BrowserTab {
   tab = open_blank_tab()
   tab.add_touch_screen()
   tab.resize(390, 800)
-  save_game(tab, turns)
+  save_game(tab, turns, opponent: opponent)
   tab.visit("/")
   tab
 }

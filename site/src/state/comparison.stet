@@ -23,7 +23,7 @@ pub live lines_played: Size = {
 }
 
 task follow_latest {
-  restart on session.revisions.size, hand.draft?.line, session.review?.count
+  restart on session.revisions.size, hand.draft?.line, session.review?.count, session.retried_turn
 
   @chosen = none
   @cursor = none

@@ -33,6 +33,9 @@ pub live revisions = @story.revisions
 pub live opponent = @shown.opponent
 pub live turns = @shown.turns
 
+// The turn that a second try began from, numbered from 1.
+pub live retried_turn: Int? = @saved.value.retry.map(retry => retry.start + 1)
+
 // What the goose searched through for its latest turn.
 pub var goose_survey: Survey? = none
 
@@ -71,10 +74,25 @@ pub fn step(turns: Int) {
 
 pub fn close_review() { @review = none }
 
+// Plays on from just before the turn that's on show.
+pub fn try_again() {
+  open = @review else return
+  (at, seen) = (open.count - 1, open.diary)
+  if @saved.change(it => it.try_again(at, seen)) { forget_last_turn() }
+}
+
+pub fn go_back() {
+  seen = @saved.value
+  if @saved.change(it => it.go_back(seen)) { forget_last_turn() }
+}
+
 fn forget_last_turn() {
   stop_replay()
   close_review()
   @goose_survey = none
+
+  // A second try can come to the very same diary again, and that replay hasn't been skipped.
+  @last_skipped = none
 }
 
 // Another tab has saved. Its revision is replayed here too, so that this tab doesn't answer for the
@@ -91,7 +109,7 @@ task join_replay {
 }
 
 fn replay_any_revision() {
-  if @turns.last() is some(:revise(line, _)) { replay_from(line) }
+  if @saved.value.line_to_replay() is some(line) { replay_from(line) }
 }
 
 action replay_from(line: Size) {
@@ -134,5 +152,7 @@ task goose_plays {
   decision = await thinking.aside(() => bird.decide(position, seed))
   made = decision else return
   @goose_survey = made.survey
-  play(made.turn)
+
+  // The seed would give the same answer as before, but a game may be older than seeds are.
+  play(@saved.value.precedent() else made.turn)
 }

@@ -60,7 +60,7 @@ button {
 .target.loss span { border-color: var(--rubric); color: var(--rubric) }
 .target[aria-pressed="true"] { box-shadow: 0 0 0 0.7cqw var(--ink), 0 0 2cqw 0.7cqw #fff }
 
-.date {
+.date, .retry {
   position: absolute;
   top: -0.3rem;
   left: 0.8rem;
@@ -72,3 +72,5 @@ button {
   font-size: max(0.75rem, 3.2cqw);
   font-style: italic;
 }
+
+.retry { right: 0.8rem; left: auto; background: var(--scribe-ink) }

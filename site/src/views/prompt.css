@@ -1,6 +1,7 @@
 .prompt { display: grid; align-content: start; gap: 0.5rem; min-height: 5.6rem; text-align: center }
 p { min-height: 2.6em; margin: 0; line-height: 1.3; text-wrap: balance }
-.row { --gap: 0.5rem; justify-content: center; scroll-margin-block: 1px }
+.row { --gap: 0.5rem; min-height: 2rem; justify-content: center; scroll-margin-block: 1px }
+.way-back { justify-self: center; color: var(--rubric); text-decoration: underline }
 .prompt:focus { outline: none }
 .emblem { width: 1.4rem; height: 1.4rem }
 

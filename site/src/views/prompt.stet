@@ -19,6 +19,9 @@ pub view Prompt() {
     if hand.hopeless is some(order) { <HopelessChooser order={order}/> }
     <div id={scrolling.buttons_id} class="row">
       if session.review is not none {
+        if session.turns.last()?.order().side() == :scribe {
+          <button class="primary" on.click={session.try_again()}>"Try this turn again"</button>
+        }
         <button on.click={session.close_review()}>"Done"</button>
       } else if session.game.is_over() {
         <button class="primary" on.click={session.play_again()}>"Play again"</button>
@@ -32,6 +35,10 @@ pub view Prompt() {
       }
     </div>
     if session.review is some(review) { <Timeline review={review}/> }
+    // This has a row of its own, away from the buttons that come and go.
+    if session.retried_turn is not none {
+      <button class="way-back ghost" on.click={session.go_back()}>"Back to the first game"</button>
+    }
   </div>
 }
 
@@ -45,6 +52,7 @@ view Situation() {
     <PastTurn/>
   } else if session.game.outcome() is some(outcome) {
     <Verdict outcome={outcome} board={session.game.board()}/>
+    if session.retried_turn is some(number) { " That was a second try, from turn {number}." }
   } else if session.replayed is not none and session.revisions.last() is some(revision) {
     author = if revision.author() == :goose { "The goose rewrites" } else { "You rewrite" }
     <strong>"{author} line {revision.line + 1}!"</strong>

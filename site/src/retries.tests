@@ -1,0 +1,286 @@
+// Second tries, and the first game that's kept behind them.
+import test_tabs { BrowserTab, becomes_true, css, open_tab, wait }
+import ./pages {
+  blotted_lines, date, go_to_turn, hopeless_order, ink, open_game, open_on_phone, pacing, position,
+  quill, saved_turns, scores, standing, status, storage_key, todays_scores, written_orders,
+}
+import ./rules/helpers { blameless, diary_of, overrun, squandered }
+
+with test_tabs
+
+const way_back = "Back to the first game"
+
+fn mark(tab: BrowserTab) -> Text { tab.texts(css(".retry")).join("") }
+
+fn try_turn(tab: BrowserTab, number: Int) {
+  go_to_turn(tab, number)
+  tab.click("Try this turn again")
+}
+
+fn give(tab: BrowserTab, piece: Str, way: Str) {
+  tab.click("{piece} piece")
+  tab.click("{piece} piece, {way}")
+}
+
+// Takes the squandered game's turn 23 again.
+fn rewrite_line_5(tab: BrowserTab) {
+  tab.click("Revise line 5")
+  give(tab, "Blue", "two steps south")
+  tab.click("Rewrite history")
+}
+
+fn expect_first_game(tab: BrowserTab) {
+  expect status(tab) == "The goose wins, 14 to 10." and scores(tab) == ["10", "14"]
+  expect saved_turns(tab) == diary_of(squandered).turns
+  expect mark(tab) == "" and not tab.is_visible(way_back) and date(tab) == ""
+}
+
+test "the squandered game is won at a second try, and is still there after a try from that" {
+  tab = open_game(squandered, opponent: :goose)
+  tab.click("Go over the game")
+  wait(1s)
+  tab.click(css("li:first-child > .slip"))
+  tab.click("Try this turn again")
+  expect status(tab).starts_with("Your turn.") and date(tab) == ""
+  expect mark(tab) == "Second try, from turn 23" and scores(tab) == ["13", "13"]
+  expect written_orders(tab).size == 18 and ink(tab) == "Ink for 2 revisions"
+  expect quill(tab) == "Your quill, 3 turns left"
+
+  give(tab, "Gray", "two steps south")
+  wait(1s)
+  expect written_orders(tab)[19] == "Gold piece, three steps west."
+  expect status(tab) == "You win, 14 to 13. That was a second try, from turn 23."
+
+  tab.reload()
+  go_to_turn(tab, 7)
+  expect position(tab) == "Turn 7 of 24" and mark(tab) == "Second try, from turn 23"
+  wait(1s)
+  expect tab.texts(css(".slip .kind")) == ["Turn 17", "Turn 7", "Turn 11"]
+  tab.click("Try this turn again")
+  tab.reload()
+  expect mark(tab) == "Second try, from turn 7" and date(tab) == ""
+
+  tab.click(way_back)
+  expect_first_game(tab)
+  go_to_turn(tab, 26)
+  expect position(tab) == "Turn 26 of 26"
+}
+
+test "a try is shared with a tab that was going over the game, and a new game drops both" {
+  tabs = [open_game(squandered, opponent: :goose), open_tab("/")]
+  go_to_turn(tabs[1], 8)
+  expect not tabs[1].is_visible("Try this turn again")
+  always(
+    () => tabs.all(tab => date(tab) == ""),
+    () => {
+      try_turn(tabs[0], 7)
+      wait(2s)
+    },
+  )
+  for tab in tabs {
+    expect mark(tab) == "Second try, from turn 7" and scores(tab) == ["9", "9"]
+    expect written_orders(tab).size == 5 and status(tab).starts_with("Your turn.")
+    expect not tab.is_visible("Go over the game")
+      and position(tab) == ""
+      and tab.is_visible(way_back)
+  }
+
+  give(tabs[0], "Plum", "two steps north")
+  wait(1s)
+  for tab in tabs {
+    expect written_orders(tab)[6..] == ["Gold piece, three steps west."]
+  }
+
+  starter = tabs[each(0, 1)]
+  for label in ["New game", "Begin"] { starter.click(label) }
+  wait(100ms)
+  for tab in tabs { expect mark(tab) == "" and not tab.is_visible(way_back) }
+}
+
+test "playing again drops the try and the first game" {
+  tab = open_game(squandered, opponent: :goose)
+  try_turn(tab, 25)
+  give(tab, "Plum", "three steps west")
+  wait(1s)
+  tab.click("Play again")
+  tab.reload()
+  expect mark(tab) == "" and not tab.is_visible(way_back) and written_orders(tab) == []
+}
+
+test "each of the scribe's turns, and no other, resumes from just before it" {
+  set_time_limit(2m)
+  turns = each(squandered, blameless)
+  tab = open_game(turns, opponent: :goose)
+  for number in 1..turns.size by 2 {
+    go_to_turn(tab, number - 1)
+    expect not tab.is_visible("Try this turn again")
+    before = standing(tab)
+    try_turn(tab, number)
+    wait(2s)
+    expect standing(tab) == before and tab.is_visible("Ask the owl")
+    expect saved_turns(tab) == diary_of(turns[..number - 1]).turns
+    tab.click(way_back)
+  }
+
+  expect saved_turns(tab) == diary_of(turns).turns
+}
+
+test "a turn with no possible order offers all 36 hopeless ones again" {
+  tab = open_game(overrun, opponent: :goose)
+  try_turn(tab, 25)
+  var offered = Set<Text?>()
+  for piece in ["Gray piece", "Blue piece", "Plum piece"] {
+    tab.click(piece)
+    for steps in ["One step", "Two steps", "Three steps"] {
+      tab.click(steps)
+      for direction in ["North", "East", "South", "West"] {
+        tab.click(direction)
+        offered.add(hopeless_order(tab))
+      }
+    }
+  }
+
+  expect offered.size == 36 and not offered.has(none) and tab.is_visible("Write a hopeless order")
+}
+
+test "the goose repeats its answers in a game that it wouldn't play that way today" {
+  tab = open_game(pacing(20), opponent: :goose)
+  try_turn(tab, 1)
+  give(tab, "Gray", "one step north")
+  wait(1s)
+  expect written_orders(tab)[1] == "White piece, one step south."
+
+  // Once the scribe does something new, it has to think for itself.
+  give(tab, "Blue", "one step north")
+  wait(10s)
+  expect saved_turns(tab).size == 4 and saved_turns(tab)[3] != diary_of(pacing(4)).turns[3]
+}
+
+test "a revision in a try is replayed in every tab, until going back ends that" {
+  tabs = [open_game(squandered, opponent: :goose), open_tab("/")]
+  try_turn(tabs[0], 23)
+  rewrite_line_5(tabs[0])
+  wait(500ms)
+  for tab in tabs { expect date(tab) == "Back to line 5" }
+
+  // By the later time, it's the goose's revision that's being replayed.
+  wait(each(0s, 11s))
+  expect date(tabs[0]) != ""
+  tabs[each(0, 1)].click(way_back)
+  wait(100ms)
+  for tab in tabs { expect_first_game(tab) }
+  always(() => tabs.all(tab => date(tab) == ""), () => wait(15s))
+  for tab in tabs { expect_first_game(tab) }
+}
+
+test "a try ends the replay in a tab that's behind" {
+  // The scribe has revised with one line left, and the goose has yet to write it.
+  ahead = open_game(pacing(5) + ["2: white 2 south"] + pacing(16)[2..] + ["1: gray 2 north"])
+  wait(8s)
+  behind = open_tab("/")
+  expect becomes_true(10s, () => ahead.is_visible("Go over the game"))
+  expect date(behind).starts_with("Replaying")
+  try_turn(ahead, 7)
+  wait(100ms)
+  expect date(behind) == "" and mark(behind) == "Second try, from turn 7"
+  expect status(behind) == "Your turn. The goose rewrote line 2."
+}
+
+test "going back drops whatever the goose was about to play" {
+  tab = open_game(squandered, opponent: :goose)
+  try_turn(tab, 7)
+  give(tab, "Plum", "two steps north")
+  wait(each(0ms, 905ms))
+  tab.click(way_back)
+  wait(5s)
+  expect_first_game(tab)
+}
+
+test "skipping a replay in one try doesn't cut the same replay short in the next" {
+  first = open_game(squandered, opponent: :goose)
+  for is_skipped in [true, false] {
+    try_turn(first, 23)
+    rewrite_line_5(first)
+    if is_skipped {
+      first.click("Skip the replay")
+      first.click(way_back)
+    }
+  }
+
+  wait(5s)
+  late = open_tab("/")
+  expect becomes_true(10s, () => saved_turns(late).size == 24)
+  expect becomes_true(
+    10s,
+    () => date(late) == "Replaying line 18" and status(late).starts_with("You rewrite"),
+  )
+}
+
+test "a review doesn't come back when another tab goes back to its game" {
+  (tab, other) = (open_game(squandered), open_tab("/"))
+  go_to_turn(tab, 9)
+  try_turn(other, 3)
+  other.click(way_back)
+  wait(100ms)
+  expect_first_game(tab)
+}
+
+test "neither a try nor going back undoes a new game that this tab hasn't heard of" {
+  tab = open_game(squandered)
+  go_to_turn(tab, 7)
+  label = each("Try this turn again", way_back)
+  if label == way_back { tab.click("Try this turn again") }
+  tab.store(:local, storage_key, "\{}", is_heard: false)
+  tab.click(label)
+  expect saved_turns(tab) == [] and written_orders(tab) == [] and mark(tab) == ""
+}
+
+test "the first game is kept when a try can't be saved" {
+  tab = open_game(squandered, opponent: :goose)
+  tab.set_storage_full(true)
+  try_turn(tab, 23)
+  give(tab, "Gray", "two steps south")
+  wait(1s)
+  expect status(tab).starts_with("You win, 14 to 13.")
+  tab.click(way_back)
+  expect_first_game(tab)
+}
+
+test "on a phone, a slip is looked at and tried again, with a draft priced against today" {
+  tab = open_on_phone(squandered, opponent: :goose)
+  tab.tap("Go over the game")
+  wait(1s)
+  tab.tap(css(".slip", showing: "Turn 17"))
+  wait(1s)
+  expect scores(tab) == ["14", "11"] and blotted_lines(tab) == ["13"]
+  expect not tab.bounding_box(css(".blot"))
+    .overlaps(tab.bounding_box(css("#record .blotted .order")))
+
+  tab.tap("Try this turn again")
+  wait(1s)
+  tab.tap("Revise line 1")
+  expect scores(tab) == ["3", "3"] and todays_scores(tab) == ["today 15", "today 10"]
+  expect tab.bounding_boxes(css(".scoreboard, .playfield, .prompt button"))
+    .all(box => box.y >= 0.0 and box.y + box.height <= 800.0)
+  expect not tab.bounding_box(css(".date")).overlaps(tab.bounding_box(css(".retry")))
+}
+
+test "a double click doesn't drop a try, even if the way back moves under the pointer" {
+  tab = open_on_phone(squandered, opponent: :goose)
+  tab.resize(340, 800)
+  try_turn(tab, 23)
+  tab.press("q")
+  wait(1s)
+  cancel = tab.bounding_box("Cancel")
+  tab.double_click("Cancel")
+  wait(1s)
+  expect mark(tab) == "Second try, from turn 23" and tab.bounding_box(way_back).overlaps(cancel)
+}
+
+test "clicking about at random in a review or a try breaks nothing" {
+  set_time_limit(3m)
+  tab = open_game(squandered, opponent: :goose)
+  go_to_turn(tab, 23)
+  if each(true, false) { tab.click("Try this turn again") }
+  tab.run_random_steps(40)
+}
