@@ -16,7 +16,7 @@ It's written in Stet, and needs Node 22.15 or later to build. Stet's pages are e
 - **No turn is taken while a different order is on show.** If you're previewing another square when you press Enter or *Rewrite history*, that press only brings your own choice back into view.
 - **Two Histories** shows the old record and the new one together, for a draft or for any revision so far. Its slider steps through both.
 - **Ask the owl** runs the goose's search for you, on any turn of yours. It offers its best order, hopeless or not, and its best revision, and calls one of them the wisest. Pressing one only puts it on show.
-- **The page scrolls only for what you do.** Opening a draft or pressing a suggestion brings the yard and its buttons into view, or the yard first if the window is too short for both. Asking the owl brings its answer into view. On a phone, the record comes straight after the yard's buttons.
+- **The page scrolls only for what you do.** Opening a draft or pressing a suggestion brings the yard and its buttons into view, or the yard first if the window is too short for both. Asking the owl brings its answer into view. On a phone, the record comes straight after the yard's buttons, or after the chart in a review.
 - **New game** has three yards, and three opponents who look one, two or three turns ahead. **Rules** lists the keys.
 
 The game is saved in the browser after each turn, and is the same in every tab. Each open tab replays a revision, whichever one made it, and so does a tab that's opened or reloaded before the goose has answered yours. A replay runs to its end unless you skip it, take a turn, start a new game or a second try, or go back to the first game. So a tab that's behind shows the goose's answer once its own replay is over, unless you skipped to that answer in another. The goose's ties are settled by a seed that's saved with the game, so reloading doesn't change its answer.
@@ -74,8 +74,22 @@ Where the brief is silent:
 
 - A diary's game is what comes of playing its turns in order. Each revision is listed once, with the histories from just before and just after it.
 - A turn is added exactly when it's legal and the diary is still the one that the caller saw, and nothing else changes but the note of whether a replay was skipped to reach it.
-- The goose's answer counts as interrupting a replay only if it followed a skip. A turn of the scribe's, or another game, always does.
-- Saved text is accepted exactly when it decodes to a game by the rules, and such a game reads back as it was written. No saved text makes the reading panic.
+- The goose's answer counts as interrupting a replay only if it followed a skip. A turn of the scribe's, another game or another try always does.
+- Saved text is accepted exactly when it decodes to a game by the rules, and such a game reads back as it was written. A second try also needs a finished first game by the rules, and a start that it has reached. No saved text makes the reading panic.
+- A diary that's cut short at a turn holds just the turns so far, so its game and its revisions are as they stood then. Each lead for the chart is the scribe's as it stood after that turn.
+
+**A second try**
+
+- It begins exactly when the game is finished, the turn was the scribe's, and the diary is still the one that the caller saw. It has the turns before that one, and the same yard, opponent and seed. Its turns are added by the same rule as any game's.
+- Neither a turn nor a further try changes the first game. Going back restores that game, finished, exactly when the diary is a try at the first game that the caller saw.
+- Starting a try interrupts a replay, and neither that nor going back leaves a revision to replay.
+- The first game's next turn is offered for the goose exactly when the try has repeated that game so far, and it's then legal.
+
+**The owl's verdict**
+
+- It lists each slip of the scribe's once, and nothing else, with its cost by plain minimax two turns ahead in the game as it stood. The worst is first, and the earlier on a tie.
+- The turn that it prefers is the one that its counsel calls wisest there. That turn was legal, none was worth more, and it's worth more than the one that was played.
+- A turn that it takes for a sure win wins at once, or after any reply.
 
 **The search**
 
@@ -83,7 +97,7 @@ Where the brief is silent:
 - Each bird takes a legal turn with the greatest worth at its own depth, once its vanity is added to revisions. It always comes up with one unless the game is over: the search ends, and doesn't panic unless it runs out of stack or memory.
 - A bird that could win with the last line either does so, or revises and leaves the scribe no winning reply.
 
-The compiler also checks that only `session.play` and `session.start` write to the browser's storage, and that only `session.start` draws a random number.
+The compiler also checks that only `session.play`, `session.start`, `session.try_again` and `session.go_back` write to the browser's storage, and that only `session.start` draws a random number.
 
 ### Where the proofs stop
 
@@ -94,23 +108,26 @@ The compiler also checks that only `session.play` and `session.start` write to t
 
 ## What's only tested
 
-- That the page plays the bird that was chosen, and never plays a turn that was thought out for another game. That the owl looks two turns ahead, and favors the better of its suggestions.
+- That the page plays the bird that was chosen, and never plays a turn that was thought out for another game. That *Ask the owl* looks two turns ahead, and favors the better of its suggestions.
 - That no turn is taken while a different order is on show, and that the page offers just the turns that the rules allow, including all 36 hopeless orders.
 - When the page scrolls, and what's then in view.
 - That a replay runs to its end, whenever tabs are opened, reloaded or closed.
+- That a review draws the turn that it names, saves nothing, and closes when the game changes. Each turn of one game is compared with a page whose game has got no further.
+- That the owl weighs a game without holding up the page, and that its slips are shown for that game alone.
+- That the page's goose repeats its answers in a second try, and that starting one or going back ends the replay in every tab.
 - That no turn is counted twice when the page says how many were weighed.
 - The browser's storage, including a damaged save, full storage and two tabs.
 - Everything that's drawn, worded or clicked. Among the page tests are three whole games, in which the drawn yard is compared with a separate model that replays the words of the drawn record: after every round, in every draft and at each line of every replay. A draft's score and swing are compared with it too.
 
-No test covers a browser that can't start a worker, where the same search runs on the page's own thread. A browser has no lock on its storage, so if the scribe takes turns in two tabs within a few milliseconds, one may be lost. The goose's can't be, since every tab gives it the same answer.
+No test covers a browser that can't start a worker, where the same search runs on the page's own thread. A browser has no lock on its storage, so if two tabs save within a few milliseconds, one of the scribe's turns or a press of *Back to the first game* may be lost. The goose's turn can't be, since every tab gives it the same answer.
 
 ## The code
 
 | In site/src | |
 |-|-|
-| rules/ | The game and the search, with their claims. Read board, history and game first. minimax is what the search is proved against |
-| state/ | The saved game, the goose's turn, and what the scribe is in the middle of |
+| rules/ | The game, the search and the owl's verdict, with their claims. Read board, history and game first. minimax is what the search is proved against |
+| state/ | The saved game, the turn of it that's on show, the goose's turn, and what the scribe is in the middle of |
 | views/ | The drawings and panels, each with its own styles |
 | words.stet, remarks.stet | The wording of the record, and the goose's opinions |
 
-The page uses Stet's look, icons, dialogs, tabs and shortcuts. It leaves three parts that might seem to fit. The record isn't an extra/data_table, since it's a numbered list that must never be sorted or filtered. The histories aren't an extra/diff_view, since their text differs by one line and it's the boards that matter. There's no extra/undo, since the quill is meant to be the only way back.
+The page uses Stet's look, icons, dialogs, tabs and shortcuts. It leaves three parts that might seem to fit. Neither the record nor the owl's slips are an extra/data_table, since each is a list whose order is fixed, and a slip is one button. The histories aren't an extra/diff_view, since their text differs by one line and it's the boards that matter. There's no extra/undo, since the quill is meant to be the only way back during a game, and a review or a second try only needs the saved turns.

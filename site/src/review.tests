@@ -176,3 +176,13 @@ test "the chart has the lead that the scoreboard gives at each turn, and marks r
     }
   }
 }
+
+test "the Rules explain going over a game, slips and second tries" {
+  tab = open_tab("/")
+  tab.click("Rules")
+  expect tab.texts(css("dialog h3"))[2..]
+    == ["Going over a game", "The owl’s verdict", "A second try"]
+  for words in ["counts pieces too", "a sure win passed up", "Back to the first game"] {
+    expect tab.has_text(role(:dialog), words)
+  }
+}
