@@ -74,7 +74,7 @@ Where the brief is silent:
 
 - A diary's game is what comes of playing its turns in order. Each revision is listed once, with the histories from just before and just after it.
 - A turn is added exactly when it's legal and the diary is still the one that the caller saw, and nothing else changes but the note of whether a replay was skipped to reach it.
-- The goose's answer counts as interrupting a replay only if it followed a skip. A turn of the scribe's, another game or another try always does.
+- The goose's answer counts as interrupting a replay only if it followed a skip. A turn of the scribe's, another game or a try from another turn always does.
 - Saved text is accepted exactly when it decodes to a game by the rules, and such a game reads back as it was written. A second try also needs a finished first game by the rules, and a start that it has reached. No saved text makes the reading panic.
 - A diary that's cut short at a turn holds just the turns so far, so its game and its revisions are as they stood then. Each lead for the chart is the scribe's as it stood after that turn.
 

@@ -14,7 +14,12 @@ import ./views/scoreboard { Scoreboard }
 
 // Nothing is saved but a fresh game, or a change that the diary has to accept: a turn, a second try
 // or the way back from one.
-claim never uses Storage.set except [session.play, session.start, session.try_again, session.go_back]
+claim never uses Storage.set except [
+  session.play,
+  session.start,
+  session.try_again,
+  session.go_back,
+]
 
 // Every tab plays for the goose, and they must agree. So nothing is left to chance once a game has
 // begun.

@@ -125,6 +125,18 @@ test "each of the scribe's turns, and no other, resumes from just before it" {
   expect saved_turns(tab) == diary_of(turns).turns
 }
 
+test "a game's very last turn can be a slip, and be tried again, if it was the scribe's" {
+  // One revision leaves the last line to the scribe, who paces on and loses 4 to 6.
+  tab = open_game(pacing(3) + ["2: white 2 south"] + pacing(17))
+  go_to_turn(tab, 21)
+  wait(1s)
+  expect tab.texts(css("li:first-child > .slip :is(.kind, .cost)"))
+    == ["Turn 21", "a sure win passed up"]
+  tab.click("Try this turn again")
+  give(tab, "Blue", "three steps north")
+  expect status(tab) == "You win, 7 to 6. That was a second try, from turn 21."
+}
+
 test "a turn with no possible order offers all 36 hopeless ones again" {
   tab = open_game(overrun, opponent: :goose)
   try_turn(tab, 25)

@@ -78,10 +78,17 @@ pub const overrun: List<Str> = [
 
 // This one ends 12 to 13, when the scribe's last order lets the goose win at once.
 pub const close_run: List<Str> = [
-  "plum 1 west", "white 3 south", "plum 3 north", "gold 2 south", "blue 3 north", "red 3 east", "blue 1 east", "white 2 south", "blue 2 north", "red 1 west", "gray 3 north", "white 3 west", "gray 2 north", "red 3 west", "plum 3 south", "8: white 1 south", "7: gray 3 east", "white 3 north", "blue 2 west", "white 3 east", "gray 2 east", "white 1 north",
+  "plum 1 west", "white 3 south", "plum 3 north", "gold 2 south", "blue 3 north", "red 3 east",
+  "blue 1 east", "white 2 south", "blue 2 north", "red 1 west", "gray 3 north", "white 3 west",
+  "gray 2 north", "red 3 west", "plum 3 south", "8: white 1 south", "7: gray 3 east",
+  "white 3 north", "blue 2 west", "white 3 east", "gray 2 east", "white 1 north",
 ]
 
 // This one ends 12 to 17, though the scribe never slips.
 pub const blameless: List<Str> = [
-  "blue 3 north", "white 3 south", "gray 3 north", "gold 3 south", "blue 3 east", "white 1 north", "plum 3 west", "gold 3 west", "gray 1 south", "white 2 west", "gray 3 east", "white 1 south", "plum 2 north", "white 2 west", "gray 1 west", "4: gold 1 south", "5: blue 2 east", "gold 3 south", "gray 3 north", "6: white 1 south", "11: blue 1 east", "white 2 north", "blue 3 south", "gold 2 south",
+  "blue 3 north", "white 3 south", "gray 3 north", "gold 3 south", "blue 3 east", "white 1 north",
+  "plum 3 west", "gold 3 west", "gray 1 south", "white 2 west", "gray 3 east", "white 1 south",
+  "plum 2 north", "white 2 west", "gray 1 west", "4: gold 1 south", "5: blue 2 east",
+  "gold 3 south", "gray 3 north", "6: white 1 south", "11: blue 1 east", "white 2 north",
+  "blue 3 south", "gold 2 south",
 ]

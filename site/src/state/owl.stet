@@ -51,7 +51,8 @@ pub fn show(turn: Turn) {
 var weighed: (Diary, List<Slip>)? = none
 
 // The slips in the game that's being gone over. It's none until the owl has weighed that very game.
-pub live slips: List<Slip>? = if @weighed is some((diary, found)) and diary == session.review?.diary {
+pub live slips: List<Slip>? = if @weighed is some((diary, found))
+    and diary == session.review?.diary {
   found
 } else {
   none

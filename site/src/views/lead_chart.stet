@@ -60,7 +60,10 @@ pub view TurnChart(diary: Diary, slips: List<Slip>, count: Size) {
   live turn_leads = diary.leads()
   live scale = Scale(diary.turns.size, @turn_leads)
 
-  <Chart label="Your lead after each turn, with revisions and slips marked" cursor={@scale.x(count)}>
+  <Chart
+    label="Your lead after each turn, with revisions and slips marked"
+    cursor={@scale.x(count)}
+  >
     <polyline class="turns" points={@scale.points(@turn_leads)}/>
     for slip in slips key slip.at {
       <g class="slip-mark" transform="translate({@scale.point(@turn_leads, slip.at + 1)})">

@@ -48,7 +48,9 @@ pub view Playfield() {
         }
       </p>
     }
-    if session.retried_turn is some(number) { <p class="retry">"Second try, from turn {number}"</p> }
+    if session.retried_turn is some(number) {
+      <p class="retry">"Second try, from turn {number}"</p>
+    }
   </div>
 }
 
