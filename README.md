@@ -16,10 +16,20 @@ It's written in Stet, and needs Node 22.15 or later to build. Stet's pages are e
 - **No turn is taken while a different order is on show.** If you're previewing another square when you press Enter or *Rewrite history*, that press only brings your own choice back into view.
 - **Two Histories** shows the old record and the new one together, for a draft or for any revision so far. Its slider steps through both.
 - **Ask the owl** runs the goose's search for you, on any turn of yours. It offers its best order, hopeless or not, and its best revision, and calls one of them the wisest. Pressing one only puts it on show.
-- **The page scrolls only for what you do.** Opening a draft or pressing a suggestion brings the yard and its buttons into view, or the yard first if the window is too short for both. Asking the owl brings its answer into view. On a phone, the record comes straight after the yard's buttons, or after the chart in a review.
+- **The page scrolls only for what you do.** Opening a draft or pressing a suggestion brings the yard and its buttons into view, or the yard first if the window is too short for both. A draft brings the scoreboard too, if there's room for all three. Asking the owl brings its answer into view. On a phone, the record comes straight after the yard's buttons, or after the chart in a review.
 - **New game** has three yards, and three opponents who look one, two or three turns ahead. **Rules** lists the keys.
 
 The game is saved in the browser after each turn, and is the same in every tab. Each open tab replays a revision, whichever one made it, and so does a tab that's opened or reloaded before the goose has answered yours. A replay runs to its end unless you skip it, take a turn, start a new game or a second try, or go back to the first game. So a tab that's behind shows the goose's answer once its own replay is over, unless you skipped to that answer in another. The goose's ties are settled by a seed that's saved with the game, so reloading doesn't change its answer.
+
+## Changing the opponent
+
+*Change opponent* is beside the bird's name at every moment of an unfinished game, even during a replay, the goose's turn or the owl's counsel.
+
+- **It shows the three birds,** with the present one chosen. *Change* confirms. *Not now*, Escape or confirming the present bird changes nothing. Play goes on behind it, and it closes if the game ends.
+- **A change is free,** and may be made any number of times. It changes who chooses the goose's coming turns, and nothing that has been played. In every tab, a draft stays open, and no replay is ended or set off.
+- **The new bird takes the goose's next turn,** even if the last one had begun to think about it. The margin names and describes it at once, and doesn't credit it with what the last one weighed.
+- **The change is saved,** and shows in every tab. *Play again* and *Try this turn again* use the bird that finished the game, and *New game* opens with the present one chosen.
+- **A change in a second try is for that try.** The goose stops repeating earlier answers for the rest of it, and *Back to the first game* restores that game's own bird.
 
 ## Going over a game
 
@@ -31,7 +41,7 @@ A finished game offers *Go over the game*, even if it was saved before the page 
 - **The owl weighs each of your turns** against the one that it would have called wisest then, two turns ahead, counting pieces as well as squares. One that falls short by two squares or more is a *slip*, and the shortfall is its cost.
 - **With two lines or fewer left,** a turn is a slip only if the owl saw a sure win and this wasn't one. A win is sure if the turn wins at once, or if every reply ends the game in your favor. *A sure win passed up* has no figure, and is worse than any other slip.
 - **Slips are listed worst first,** and the earlier on a tie. Pressing one shows its turn, and brings the yard into view.
-- ***Try this turn again*** resumes play from just before any turn of yours. That second try is marked on the yard and in the result, and is saved, shared and gone over like any game. As long as you repeat the first game's turns, the goose repeats its answers, even in a game that was saved before there were seeds.
+- ***Try this turn again*** resumes play from just before any turn of yours. That second try is marked on the yard and in the result, and is saved, shared and gone over like any game. As long as you repeat the first game's turns, the goose repeats its answers, whichever bird gave them, and even in a game that was saved before there were seeds. Once you've changed the opponent in a try, each further try repeats the one that it was begun from instead.
 - **The first game is kept,** through reloads and tries begun from other tries. *Back to the first game* drops the try and restores it. *New game* and *Play again* drop both. Starting a try or going back sets off no replay.
 
 ## The rules
