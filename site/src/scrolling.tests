@@ -1,6 +1,8 @@
 // What's in view after each thing that the scribe does, and when the page must stay where it is.
 import test_tabs { BrowserTab, css, wait }
-import ./pages { ambush, before_ambush, open_game, open_on_phone, rout, save_game, status }
+import ./pages {
+  ambush, before_ambush, open_game, open_on_phone, rout, save_game, status, todays_scores,
+}
 import ./rules/helpers { squandered }
 
 with test_tabs
@@ -24,7 +26,7 @@ test "on a phone, the record comes straight after the yard's buttons" {
     < top(tab, ".comparison")
 }
 
-test "however a draft is opened on a phone, the yard and its buttons come into view" {
+test "however a draft is opened on a phone, the scores, the yard and its buttons come into view" {
   tab = open_on_phone(ambush)
   way = each("tap", "q", "]")
   if way == "]" { tab.press("q") }
@@ -33,16 +35,31 @@ test "however a draft is opened on a phone, the yard and its buttons come into v
 
   if way == "tap" { tab.tap("Revise line 5") } else { tab.press(way) }
   expect tab.is_visible("Rewrite history") and tab.is_visible("Cancel")
-  expect is_in_view(tab, ".playfield, .date, .prompt button")
+  expect is_in_view(tab, ".scoreboard, .playfield, .date, .prompt button")
 }
 
-test "a draft scrolls nothing if the yard and its buttons are in view" {
-  (width, scrolled) = each((1280, 0.0), (390, 100.0))
+test "a draft from far down the record brings today's score too, if there's room for it" {
+  (height, has_room) = each((800, true), (560, true), (490, false))
+  tab = open_on_phone(squandered[..22], opponent: :goose)
+  tab.resize(390, height)
+  scroll_down(tab, top(tab, "[aria-label='Revise line 18']") - 300.0)
+  expect not is_in_view(tab, ".playfield", height: height)
+
+  tab.tap("Revise line 18")
+  expect todays_scores(tab) == ["today 13", "today 13"]
+  expect tab.is_visible("Rewrite history") and tab.is_visible("Cancel")
+  expect is_in_view(tab, ".playfield, .prompt button", height: height)
+  expect is_in_view(tab, ".scoreboard", height: height) == has_room
+}
+
+test "a draft scrolls no further than the scores, the yard and its buttons need" {
+  // On a phone, the scoreboard and its margin begin 47 pixels down the page.
+  (width, scrolled, expected) = each((1280, 0.0, 0.0), (390, 40.0, 40.0), (390, 100.0, 47.0))
   tab = open_game(ambush)
   tab.resize(width, 800)
   scroll_down(tab, scrolled)
   tab.click("Revise line 5")
-  expect top(tab, ".desk") == -scrolled
+  expect top(tab, ".desk") == -expected
 }
 
 test "buttons below the window are brought up, but never at the yard's expense" {

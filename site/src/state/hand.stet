@@ -119,7 +119,7 @@ pub fn begin_draft(line: Size) {
   @picked = session.game.history.orders.get(line)?.piece
   @pointed = none
   @begun = Draft { line }
-  scrolling.show_yard()
+  scrolling.show_scores_and_yard()
 }
 
 pub fn take_up_quill() {

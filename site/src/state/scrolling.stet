@@ -11,7 +11,7 @@ pub fn show_yard() {
   Window.scroll_into_view(yard_id)
 }
 
-// A turn that's being gone over comes with its scores, if there's room.
+// A draft, or a turn that's being gone over, comes with its scores, if there's room.
 pub fn show_scores_and_yard() {
   Window.scroll_into_view(scores_id)
   show_yard()
