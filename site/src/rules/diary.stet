@@ -8,6 +8,7 @@ import ./yard { Yard }
 
 pub data Diary is Json {
   yard: Yard = :rickyard,
+  // This bird chooses the goose's coming turns. Others may have chosen the earlier ones.
   opponent: Opponent = :goose,
   // This breaks the goose's ties, in the same way for every tab.
   seed: Int = 0,
@@ -18,8 +19,12 @@ pub data Diary is Json {
 }
 
 // What makes a game a second try. It began with `start` turns already taken, and it keeps the turns
-// of the first game, whose yard, opponent and seed it shares.
-pub data Retry is Json { start: Size, first_turns: List<Turn> }
+// of the first game, whose yard and seed it shares.
+pub data Retry is Json { start: Size, first_turns: List<Turn>, handover: Handover? = none }
+
+// What a try keeps once the opponent has been changed, in it or in a try that it came from. It no
+// longer shares the first game's bird, and the goose no longer repeats that game's answers.
+pub data Handover is Json { first_opponent: Opponent, turns_to_repeat: List<Turn> }
 
 pub data Story { game: Game, revisions: List<Revision> }
 
@@ -37,6 +42,7 @@ pub spec fn is_sound(diary: Diary) -> Bool {
       retry.start <= diary.turns.size
         and played(diary.yard, retry.first_turns) is some(first)
         and first.is_over()
+        and played(diary.yard, diary.turns_to_repeat()) is not none
     }
 }
 
@@ -141,13 +147,39 @@ pub fn Diary.add(edit self, turn: Turn, seen: Diary, follows_skip: Bool = false)
 
 // The game that a second try was begun from, however many tries ago. Any other is its own.
 pub fn Diary.first_game(self) -> Diary {
-  claim result.yard == @yard and result.opponent == @opponent and result.seed == @seed
+  claim result.yard == @yard and result.seed == @seed
+  claim result.opponent == (@retry?.handover?.first_opponent else @opponent)
   claim result.turns == (@retry?.first_turns else @turns) and result.retry is none
 
-  Diary { ..self, turns: @retry?.first_turns else @turns, follows_skip: false, retry: none }
+  opponent = @retry?.handover?.first_opponent else @opponent
+  turns = @retry?.first_turns else @turns
+  Diary { ..self, opponent, turns, follows_skip: false, retry: none }
 }
 
-fn Diary.is_finished(self) -> Bool { @story() is some(story) and story.game.is_over() }
+pub fn Diary.is_finished(self) -> Bool { @story() is some(story) and story.game.is_over() }
+
+// Gives the goose's coming turns to another bird. Returns false if that bird has them already, or
+// if the game is finished.
+pub fn Diary.change_opponent(edit self, bird: Opponent) -> Bool {
+  spec before = old self
+  spec was_over = played(before.yard, before.turns) is some(game) and game.is_over()
+  claim result == (bird != before.opponent and not was_over)
+
+  // The new bird isn't made to repeat another's answers.
+  claim if result { @opponent == bird and @turns_to_repeat().is_empty() } else { self == before }
+
+  // Nothing that has been played changes, in this game or in the one that it's a try at.
+  claim @yard == before.yard and @seed == before.seed and @turns == before.turns
+  claim @follows_skip == before.follows_skip and @retry?.start == before.retry?.start
+  claim @retry is none or @first_game() == before.first_game()
+  claim not is_sound(before) or is_sound(self)
+
+  if bird == @opponent or @is_finished() { return false }
+  handover = Handover { first_opponent: @first_game().opponent, turns_to_repeat: [] }
+  if edit @retry is some(retry) { retry.handover = handover }
+  @opponent = bird
+  true
+}
 
 // Begins a second try from just before one of the scribe's turns in `seen`, which is finished.
 // Returns false if it's no such turn, or if another tab has changed the game.
@@ -164,13 +196,20 @@ pub fn Diary.try_again(edit self, at: Size, seen: Diary) -> Bool {
   claim if result { @turns == before.turns[..at] and @retry?.start == at } else { self == before }
   claim if result { @line_to_replay() is none and @interrupts(before) }
 
+  // The seed can't repeat a try that had several birds, so its answers are kept.
+  claim if result {
+    @turns_to_repeat()
+      == if before.retry?.handover is none { before.first_game().turns } else { before.turns }
+  }
+
   // The first game is never lost, and nor is the try when the page is reloaded.
   claim @first_game() == before.first_game()
   claim not is_sound(before) or is_sound(self)
 
   is_allowed = self == seen and @is_finished() and at < @turns.size
   if not is_allowed or @game_after(at).mover != :scribe { return false }
-  retry = Retry { start: at, first_turns: @first_game().turns }
+  handover = (@retry?.handover).map(earlier => Handover { ..earlier, turns_to_repeat: @turns })
+  retry = Retry { start: at, first_turns: @first_game().turns, handover }
   self = Diary { ..@up_to(at), retry }
   true
 }
@@ -191,22 +230,29 @@ pub fn Diary.go_back(edit self, seen: Diary) -> Bool {
   true
 }
 
-// What came next in the first game, if a second try has repeated all of that game so far.
+// The earlier game whose answers the goose gives again, for as long as the scribe follows it.
+fn Diary.turns_to_repeat(self) -> List<Turn> {
+  retry = @retry else return []
+  retry.handover?.turns_to_repeat else retry.first_turns
+}
+
+// What came next in that earlier game, if a second try has repeated all of it so far.
 pub fn Diary.precedent(self) -> Turn? {
+  spec earlier = @retry?.handover?.turns_to_repeat else @retry?.first_turns
   claim every turn: Turn {
     (result == turn)
-      == (@retry is some(retry)
-        and @turns.size < retry.first_turns.size
-        and retry.first_turns[..@turns.size + 1] == @turns + [turn])
+      == (earlier is some(turns)
+        and @turns.size < turns.size
+        and turns[..@turns.size + 1] == @turns + [turn])
   }
 
   // The goose would never finish its turn if this were refused.
   claim if is_sound(self) and result is some(turn) { played(@yard, @turns + [turn]) is not none }
 
-  first_turns = try @retry?.first_turns
-  next = try first_turns.get(@turns.size)
-  proof was_played(@yard, first_turns, @turns.size + 1)
-  if first_turns[..@turns.size] == @turns { next } else { none }
+  to_repeat = @turns_to_repeat()
+  next = try to_repeat.get(@turns.size)
+  proof was_played(@yard, to_repeat, @turns.size + 1)
+  if to_repeat[..@turns.size] == @turns { next } else { none }
 }
 
 // The line that the latest turn rewrote, unless that turn is from before a second try began.
@@ -258,6 +304,7 @@ pub fn read(text: Str) -> Diary? {
     return none
   }
 
+  if Diary { yard: diary.yard, turns: diary.turns_to_repeat() }.story() is none { return none }
   if diary.story() is none { none } else { diary }
 }
 

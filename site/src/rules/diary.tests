@@ -103,3 +103,65 @@ test "going back interrupts a replay, even if the first game has just one more t
   first = diary_of(squandered)
   expect first.interrupts(Diary { ..retried(first, 25), turns: first.turns[..25] })
 }
+
+fn changed(take diary: Diary, bird: Opponent) -> Diary {
+  expect diary.change_opponent(bird)
+  read(json.encode(diary)) else panic("a change reads back")
+}
+
+fn continued(take diary: Diary, turns: [Str]) -> Diary {
+  for words in turns {
+    seen = copy diary
+    expect diary.add(turn(words), seen)
+  }
+
+  diary
+}
+
+test "the opponent can be changed after any turn but the last, and nothing else changes" {
+  diary = Diary { ..diary_of(squandered[..each(0..26)]), seed: 41, follows_skip: true }
+  expect changed(diary, :gosling) == Diary { ..diary, opponent: :gosling }
+  expect changed(changed(diary, :gander), :goose) == diary
+}
+
+test "choosing the present bird changes nothing, and nor does any in a finished game" {
+  (before, bird) = each(
+    (diary_of(squandered[..6]), Opponent.goose),
+    (retried(diary_of(squandered), 7), Opponent.goose),
+    (diary_of(squandered), Opponent.gosling),
+  )
+  var diary = copy before
+  expect not diary.change_opponent(bird) and diary == before
+}
+
+test "the first game keeps its bird, through changes and further tries" {
+  first = diary_of(squandered)
+  second = changed(changed(retried(first, 23), :gosling), :gander)
+  var third = retried(continued(second, ["gray 2 south", "gold 3 west"]), 7)
+  expect third.opponent == :gander
+  expect third.go_back(second) and third == first
+}
+
+test "a change ends the repeating of answers, and a further try repeats the changed one's" {
+  second = continued(retried(diary_of(squandered), 25), ["plum 3 west"])
+  expect second.precedent() == turn("red 3 south")
+  expect changed(second, :gosling).precedent() is none
+  expect changed(changed(second, :gosling), :goose).precedent() is none
+
+  third = retried(continued(changed(second, :gosling), ["red 1 south"]), 25)
+  expect continued(third, ["plum 3 west"]).precedent() == turn("red 1 south")
+}
+
+test "a try that was saved before opponents could be changed can still be read" {
+  first = Diary { ..diary_of(squandered), opponent: :gander }
+  text = json.encode(retried(first, 7)).replace(`,"handover":null`, "")
+  expect not text.contains("handover")
+  expect read(text) == retried(first, 7) and read(text)?.first_game() == first
+}
+
+test "a try can't be read if the goose would repeat turns that break the rules" {
+  turns = diary_of(squandered).turns
+  handover = Handover { first_opponent: :goose, turns_to_repeat: turns[..1] + turns }
+  retry = Retry { start: 0, first_turns: turns, handover }
+  expect read(json.encode(Diary { retry })) is none
+}
