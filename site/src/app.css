@@ -37,14 +37,21 @@ section { display: flex; flex-direction: column }
 /* The owl's verdict makes the margin long, and the record mustn't stretch out of the window with it. */
 .reviewed #record { align-self: start }
 
-.voice { min-height: 10rem; margin-bottom: 0.6rem; border-bottom: 3px double var(--ruling) }
+.voice {
+  display: flex;
+  flex-direction: column;
+  min-height: 10rem;
+  margin-bottom: 0.6rem;
+  padding-bottom: 0.5rem;
+  border-bottom: 3px double var(--ruling);
+}
 
 @media (width < 72rem) {
   main { grid-template: "yard record" auto "margin record" 1fr / minmax(0, 1.15fr) minmax(22rem, 1fr) }
   #yard { grid-area: yard }
   #record { grid-area: record; align-self: start }
   #margin { grid-area: margin }
-  .voice { min-height: 0; padding-bottom: 0.5rem }
+  .voice { min-height: 0 }
 }
 
 @media (width < 48rem) {

@@ -5,18 +5,20 @@ import ./state/session
 import ./views/counsel { Counsel, Slips }
 import ./views/heckler { Heckler }
 import ./views/histories { Histories }
-import ./views/new_game { NewGameDialog }
+import ./views/nameplate { Nameplate }
+import ./views/new_game { NewGameDialog, OpponentDialog }
 import ./views/playfield { Playfield }
 import ./views/primer { Primer, RulesDialog }
 import ./views/prompt { Prompt }
 import ./views/record { Record }
 import ./views/scoreboard { Scoreboard }
 
-// Nothing is saved but a fresh game, or a change that the diary has to accept: a turn, a second try
-// or the way back from one.
+// Nothing is saved but a fresh game, or a change that the diary has to accept: a turn, another
+// opponent, a second try or the way back from one.
 claim never uses Storage.set except [
   session.play,
   session.start,
+  session.change_opponent,
   session.try_again,
   session.go_back,
 ]
@@ -25,7 +27,7 @@ claim never uses Storage.set except [
 // begun.
 claim never uses Random except [session.start]
 
-type Dialog = rules | new_game
+type Dialog = rules | new_game | opponent
 
 var open: Dialog? = none
 
@@ -52,6 +54,7 @@ view Page() {
     match @open {
       some(:rules) => <RulesDialog on.close={@open = none}/>
       some(:new_game) => <NewGameDialog on.close={@open = none}/>
+      some(:opponent) => <OpponentDialog on.close={@open = none}/>
       none => {}
     }
   </div>
@@ -66,6 +69,7 @@ view Margin() {
     } else {
       <Heckler/>
     }
+    if session.review is none { <Nameplate on.change_opponent={@open = :opponent}/> }
   </div>
   if comparison.revision is some(revision) { <Histories revision={revision}/> } else { <Primer/> }
 }

@@ -128,3 +128,14 @@ pub fn standing(tab: BrowserTab) -> List<List<Text>> {
     [ink(tab)],
   ]
 }
+
+pub fn give(tab: BrowserTab, piece: Str, way: Str) {
+  tab.click("{piece} piece")
+  tab.click("{piece} piece, {way}")
+}
+
+pub fn nameplate(tab: BrowserTab) -> Text { tab.texts(css(".effort")).join("") }
+
+pub fn change_to(tab: BrowserTab, bird: Str) {
+  for label in ["Change opponent", bird, "Change"] { tab.click(label) }
+}

@@ -1,7 +1,7 @@
 // Second tries, and the first game that's kept behind them.
 import test_tabs { BrowserTab, becomes_true, css, open_tab, wait }
 import ./pages {
-  blotted_lines, date, go_to_turn, hopeless_order, ink, open_game, open_on_phone, pacing, position,
+  blotted_lines, date, give, go_to_turn, hopeless_order, ink, open_game, open_on_phone, pacing, position,
   quill, saved_turns, scores, standing, status, storage_key, todays_scores, written_orders,
 }
 import ./rules/helpers { blameless, diary_of, overrun, squandered }
@@ -15,11 +15,6 @@ fn mark(tab: BrowserTab) -> Text { tab.texts(css(".retry")).join("") }
 fn try_turn(tab: BrowserTab, number: Int) {
   go_to_turn(tab, number)
   tab.click("Try this turn again")
-}
-
-fn give(tab: BrowserTab, piece: Str, way: Str) {
-  tab.click("{piece} piece")
-  tab.click("{piece} piece, {way}")
 }
 
 // Takes the squandered game's turn 23 again.

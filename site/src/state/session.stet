@@ -30,8 +30,11 @@ live story = @shown.story() else panic("only games by the rules are read or save
 
 pub live game = @story.game
 pub live revisions = @story.revisions
-pub live opponent = @shown.opponent
 pub live turns = @shown.turns
+
+// These are about the turns to come, so they don't wait for a replay to end.
+pub live opponent = @saved.value.opponent
+pub live can_change_opponent = not @saved.value.is_finished()
 
 // The turn that a second try began from, numbered from 1.
 pub live retried_turn: Int? = @saved.value.retry.map(retry => retry.start + 1)
@@ -58,6 +61,10 @@ pub fn start(yard: Yard, opponent: Opponent) {
 }
 
 pub fn play_again() { start(@game.history.yard, @opponent) }
+
+pub fn change_opponent(bird: Opponent) {
+  if @saved.change(it => it.change_opponent(bird)) { @goose_survey = none }
+}
 
 pub fn go_over() {
   if @game.is_over() { @review = Review { diary: @saved.value, count: 0 } }

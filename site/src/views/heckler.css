@@ -1,4 +1,4 @@
-.heckler { display: grid; grid-template-columns: minmax(0, 1fr) 5.5rem; align-items: start; gap: 0.4rem 0.7rem }
+.heckler { display: grid; grid-template-columns: minmax(0, 1fr) 5.5rem; align-items: start; gap: 0.7rem }
 .bird { grid-area: 1 / 2; width: 100%; overflow: visible; transform-origin: 50% 90% }
 .thinking { animation: waddle 0.45s ease-in-out infinite alternate }
 
@@ -34,8 +34,6 @@ blockquote::after {
   background: inherit;
   rotate: 45deg;
 }
-
-.effort { grid-column: 1 / -1; margin: 0; color: var(--faded-ink); font-size: 0.85rem; line-height: 1.25 }
 
 @keyframes waddle { from { rotate: -5deg } to { rotate: 5deg } }
 @keyframes speak { from { scale: 0.85; opacity: 0 } }

@@ -1,0 +1,153 @@
+// Changing the opponent in the middle of a game.
+import test_tabs { BrowserTab, css, role, wait }
+import ./pages {
+  change_to, date, give, go_to_turn, hopeless_order, ink, nameplate, open_game, open_on_phone,
+  pacing, place_of, rout, scores, standing, status, storage_key, written_orders,
+}
+import ./rules/helpers { squandered }
+
+with test_tabs
+
+const gosling = "The Gosling. Grabs whatever looks best right now."
+const goose = "The Goose. Expects your reply, but can’t resist a quill."
+const gander = "The Old Gander. Thinks three turns ahead, and holds grudges."
+
+// The Goose has just rewritten line 4, and it's the scribe's turn at 9 to 9.
+fn open_level_game() -> BrowserTab { open_game(squandered[..6], opponent: :goose) }
+
+test "each new bird takes the next turn, and isn't credited with the last one's search" {
+  tab = open_level_game()
+  before = (standing(tab), status(tab))
+  change_to(tab, "The Gosling")
+  expect (standing(tab), status(tab)) == before and nameplate(tab) == gosling
+  give(tab, "Blue", "two steps north")
+  wait(1s)
+  expect written_orders(tab)[6..] == ["Gold piece, three steps west."]
+  expect place_of(tab, "gray") is none and scores(tab) == ["9", "12"]
+
+  change_to(tab, "The Gosling")
+  expect nameplate(tab).starts_with("The Gosling last weighed")
+  change_to(tab, "The Goose")
+  expect nameplate(tab) == goose
+  give(tab, "Blue", "three steps south")
+  wait(1s)
+  expect written_orders(tab)[8..] == ["Red piece, three steps east."] and scores(tab) == ["9", "13"]
+}
+
+test "the birds are described as they are for a new game" {
+  tab = open_level_game()
+  tab.click("New game")
+  described = tab.texts(css("dialog label"))[..3].list()
+  for label in ["Not now", "Change opponent"] { tab.click(label) }
+  expect tab.texts(css("dialog label")) == described
+}
+
+test "leaving the dialog or confirming the present bird changes nothing" {
+  tab = open_level_game()
+  save = tab.stored(:local, storage_key)
+  for label in ["Change opponent", "The Gosling"] { tab.click(label) }
+  if each(true, false) { tab.press("escape") } else { tab.click("Not now") }
+  tab.click("Change opponent")
+  expect tab.is_checked("The Goose")
+  tab.click("Change")
+  expect tab.stored(:local, storage_key) == save
+  give(tab, "Blue", "two steps north")
+  wait(1s)
+  expect written_orders(tab)[6..] == ["White piece, two steps south."]
+  expect place_of(tab, "plum") is none and scores(tab) == ["10", "11"]
+}
+
+test "confirming the present bird doesn't even rewrite an older save" {
+  tab = open_level_game()
+  tab.store(:local, storage_key, `{"opponent":"gander"}`)
+  change_to(tab, "The Old Gander")
+  expect tab.stored(:local, storage_key) == `{"opponent":"gander"}`
+}
+
+test "a draft stays open, with its chosen order" {
+  tab = open_level_game()
+  tab.click("Revise line 5")
+  give(tab, "Gray", "three steps east")
+  tab.click("Change opponent")
+  tab.press("escape")
+  change_to(tab, "The Gosling")
+  expect date(tab) == "The yard before line 5" and ink(tab) == "Ink for 5 revisions"
+  expect tab.attribute("Gray piece, three steps east", "aria-pressed") == "true"
+  tab.click("Rewrite history")
+  expect written_orders(tab)[4] == "Gray piece, three steps east."
+}
+
+test "the opponent can be changed during the owl's counsel, which stays, as does a hopeless order" {
+  tab = open_game(rout)
+  for label in ["Plum piece", "West", "Ask the owl"] { tab.click(label) }
+  wait(1s)
+  change_to(tab, "The Old Gander")
+  expect nameplate(tab) == gander and tab.count(css(".suggestion")) == 2
+  expect hopeless_order(tab) == "Plum piece, one step west."
+}
+
+test "the new bird takes a turn that the last one had begun to think about" {
+  // The goose pauses for 900 ms, and then searches for 10.
+  tab = open_level_game()
+  give(tab, "Blue", "two steps north")
+  wait(each(0ms, 905ms))
+  change_to(tab, "The Gosling")
+  wait(5s)
+  expect written_orders(tab)[6..] == ["Gold piece, three steps west."]
+}
+
+test "a finished game offers no change, and is played again with the bird that finished it" {
+  set_time_limit(2m)
+  tab = open_level_game()
+  change_to(tab, "The Gosling")
+  while not tab.is_visible("Play again") {
+    expect tab.is_visible("Change opponent")
+    if tab.is_visible("Ask the owl") {
+      tab.click("Ask the owl")
+      wait(100ms)
+      tab.click(css(".suggestion:first-of-type"))
+      tab.press("enter")
+    }
+
+    wait(1s)
+  }
+
+  expect not tab.is_visible("Change opponent")
+  go_to_turn(tab, 7)
+  expect not tab.is_visible("Change opponent")
+  for label in ["Done", "Play again"] { tab.click(label) }
+  expect written_orders(tab) == [] and tab.count(css("#yard .hay")) == 2
+  expect nameplate(tab) == gosling and tab.is_visible("Change opponent")
+}
+
+test "the dialog closes for good if the game ends behind it" {
+  tab = open_game(pacing(19))
+  tab.click("Change opponent")
+  expect tab.count(role(:dialog)) == 1
+  wait(1s)
+  tab.click("Play again")
+  expect tab.count(role(:dialog)) == 0
+}
+
+test "the opponent can be changed from the keyboard" {
+  tab = open_level_game()
+  tab.focus("Revise line 5")
+  for key in ["tab", "enter"] { tab.press(key) }
+  expect tab.is_focused("The Goose")
+  for key in ["right", "enter"] { tab.press(key) }
+  expect nameplate(tab) == gander and tab.is_focused("Change opponent")
+  expect written_orders(tab).size == 5
+}
+
+test "the opponent can be changed on a phone" {
+  tab = open_on_phone(squandered[..6], opponent: :goose)
+  width = each(340, 390)
+  tab.resize(width, 800)
+  tab.tap("Change opponent")
+  wait(1s)
+  expect not tab.overflows_horizontally(css("html, dialog, dialog label"))
+  expect tab.bounding_boxes(css("dialog :is(label, button)"))
+    .all(box => 0.0 <= box.x <= F64(width) - box.width and 0.0 <= box.y <= 800.0 - box.height)
+  for label in ["The Gosling", "Change"] { tab.tap(label) }
+  expect nameplate(tab) == gosling and 0.0 <= tab.bounding_box(css(".effort")).y <= 780.0
+}
