@@ -1,10 +1,14 @@
 // Changing the opponent in the middle of a game.
-import test_tabs { BrowserTab, css, role, wait }
+import json
+import random
+import test_tabs { BrowserTab, becomes_true, css, open_tab, role, wait }
 import ./pages {
   change_to, date, give, go_to_turn, hopeless_order, ink, nameplate, open_game, open_on_phone,
-  pacing, place_of, rout, scores, standing, status, storage_key, written_orders,
+  pacing, place_of, rout, saved_turns, scores, standing, status, storage_key, written_orders,
 }
-import ./rules/helpers { squandered }
+import ./rules/diary { Diary }
+import ./rules/helpers { diary_of, squandered }
+import ./rules/opponent { Opponent }
 
 with test_tabs
 
@@ -150,4 +154,100 @@ test "the opponent can be changed on a phone" {
     .all(box => 0.0 <= box.x <= F64(width) - box.width and 0.0 <= box.y <= 800.0 - box.height)
   for label in ["The Gosling", "Change"] { tab.tap(label) }
   expect nameplate(tab) == gosling and 0.0 <= tab.bounding_box(css(".effort")).y <= 780.0
+}
+
+test "a change shows in every tab, sets off no replay, and outlasts a reload" {
+  tabs = [open_level_game(), open_tab("/")]
+  change_to(tabs[0], "The Old Gander")
+  wait(100ms)
+  for tab in tabs {
+    expect nameplate(tab) == gander and date(tab) == ""
+    tab.reload()
+    expect nameplate(tab) == gander
+  }
+
+  tabs[0].click("New game")
+  expect tabs[0].is_checked("The Old Gander")
+  tabs[0].click("Not now")
+  give(tabs[1], "Blue", "two steps north")
+  wait(1s)
+  for tab in tabs {
+    expect written_orders(tab)[6..] == ["Red piece, one step east."]
+    expect place_of(tab, "blue") is none and scores(tab) == ["10", "10"]
+  }
+}
+
+test "another tab keeps its draft, and its open dialog follows the change" {
+  (tab, other) = (open_level_game(), open_tab("/"))
+  other.click("Revise line 5")
+  give(other, "Gray", "three steps east")
+  other.click("Change opponent")
+  change_to(tab, "The Gosling")
+  wait(100ms)
+  expect other.is_checked("The Gosling")
+  other.click("Not now")
+  expect date(other) == "The yard before line 5"
+  expect other.attribute("Gray piece, three steps east", "aria-pressed") == "true"
+}
+
+test "a change during the goose's replay is shown at once, and one after it repeats nothing" {
+  replaying = open_game(squandered[..5], opponent: :goose)
+  wait(1s)
+  expect nameplate(replaying).starts_with("The Goose last weighed")
+  changer = [replaying, open_tab("/")][each(0, 1)]
+  always(
+    () => not nameplate(replaying).starts_with("The Gosling last"),
+    () => change_to(changer, "The Gosling"),
+  )
+  wait(100ms)
+  expect nameplate(replaying) == gosling and date(replaying) == "Back to line 4"
+
+  wait(5s)
+  change_to(changer, "The Goose")
+  wait(100ms)
+  expect nameplate(replaying) == goose and date(replaying) == ""
+}
+
+test "a tab that hasn't heard of a change doesn't play the last bird's answer" {
+  tab = open_level_game()
+  give(tab, "Blue", "two steps north")
+  changed = Diary { opponent: :gosling, turns: saved_turns(tab) }
+  tab.store(:local, storage_key, json.encode(changed), is_heard: false)
+  wait(1s)
+  expect nameplate(tab) == gosling
+  wait(1s)
+  expect written_orders(tab)[6..] == ["Gold piece, three steps west."]
+}
+
+test "a change loses no turn that this tab hasn't heard of, and is refused if that ended the game" {
+  (count, expected) = each((8, gosling), (26, goose))
+  tab = open_level_game()
+  ahead = diary_of(squandered[..count])
+  tab.store(:local, storage_key, json.encode(ahead), is_heard: false)
+  change_to(tab, "The Gosling")
+  expect saved_turns(tab) == ahead.turns and nameplate(tab) == expected
+}
+
+test "whenever tabs change the bird, each answer is the present bird's, and the same in both" {
+  set_time_limit(2m)
+  var rng = random.new(each(0..3)), bird = Opponent.goose
+  tabs = [open_level_game(), open_tab("/")]
+  for _ in 0..3 {
+    mover = tabs[rng.below(2)]
+    mover.click("Ask the owl")
+    wait(100ms)
+    mover.click(css(".suggestion:last-child"))
+    mover.press(if mover.is_visible("Rewrite history") { "r" } else { "enter" })
+
+    turns = saved_turns(mover)
+    while saved_turns(mover) == turns {
+      bird = Opponent.all[rng.below(3)]
+      change_to(tabs[rng.below(2)], bird.title)
+      wait(Duration.from_ms(rng.below(2000)))
+    }
+
+    answer = bird.decide(Diary { turns }.game_after(turns.size), 0) else panic("there's a turn")
+    expect becomes_true(20s, () => tabs.all(tab => tab.is_visible("Ask the owl")))
+    expect saved_turns(mover) == turns + [answer.turn] and standing(tabs[0]) == standing(tabs[1])
+  }
 }

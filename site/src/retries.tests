@@ -1,8 +1,9 @@
 // Second tries, and the first game that's kept behind them.
 import test_tabs { BrowserTab, becomes_true, css, open_tab, wait }
 import ./pages {
-  blotted_lines, date, give, go_to_turn, hopeless_order, ink, open_game, open_on_phone, pacing, position,
-  quill, saved_turns, scores, standing, status, storage_key, todays_scores, written_orders,
+  blotted_lines, change_to, date, give, go_to_turn, hopeless_order, ink, nameplate, open_game,
+  open_on_phone, pacing, position, quill, saved_turns, scores, standing, status, storage_key,
+  todays_scores, written_orders,
 }
 import ./rules/helpers { blameless, diary_of, overrun, squandered }
 
@@ -161,6 +162,33 @@ test "the goose repeats its answers in a game that it wouldn't play that way tod
   give(tab, "Blue", "one step north")
   wait(10s)
   expect saved_turns(tab).size == 4 and saved_turns(tab)[3] != diary_of(pacing(4)).turns[3]
+}
+
+test "a new bird in a try gives its own answers, and the first game gets its bird back" {
+  tab = open_game(pacing(20), opponent: :goose)
+  try_turn(tab, 1)
+  change_to(tab, "The Gosling")
+  tab.reload()
+  give(tab, "Gray", "one step north")
+  wait(1s)
+  expect written_orders(tab)[1].ends_with("three steps south.")
+  tab.click(way_back)
+  expect nameplate(tab).starts_with("The Goose.") and saved_turns(tab) == diary_of(pacing(20)).turns
+  tab.click("Play again")
+  expect nameplate(tab).starts_with("The Goose.")
+}
+
+test "a further try has the bird that finished the last, and repeats answers from before its time" {
+  tab = open_game(pacing(20), opponent: :goose)
+  try_turn(tab, 19)
+  change_to(tab, "The Gosling")
+  give(tab, "Gray", "one step south")
+  wait(1s)
+  try_turn(tab, 1)
+  expect nameplate(tab).starts_with("The Gosling.")
+  give(tab, "Gray", "one step north")
+  wait(1s)
+  expect written_orders(tab)[1] == "White piece, one step south."
 }
 
 test "a revision in a try is replayed in every tab, until going back ends that" {

@@ -2,8 +2,8 @@
 import random
 import test_tabs { BrowserTab, becomes_true, css, open_blank_tab, open_tab, wait }
 import ./pages {
-  ambush, before_ambush, date, open_game, pacing, save_game, saved_turns, status, storage_key,
-  written_orders,
+  ambush, before_ambush, change_to, date, open_game, pacing, save_game, saved_turns, status,
+  storage_key, written_orders,
 }
 
 with test_tabs
@@ -179,6 +179,27 @@ test "skipping a replay in either tab brings the goose's answer to both within a
   tabs[each(0, 1)].click("Skip the replay")
   wait(1s)
   for tab in tabs { expect status(tab).starts_with("The goose rewrites line 2!") }
+}
+
+test "changing the opponent neither ends a replay nor starts it again" {
+  first = rewrite_ambush()
+  tabs = [first, open_tab("/")]
+  wait(1500ms)
+  for line in 1..=5 {
+    change_to(tabs[line % 2], ["The Gosling", "The Goose"][line % 2])
+    wait(50ms)
+    for tab in tabs { expect date(tab) == "Replaying line {line}" }
+    wait(500ms)
+  }
+}
+
+test "a skip still brings the answer to both tabs if the opponent is changed just after it" {
+  first = rewrite_ambush()
+  tabs = [first, open_tab("/")]
+  first.click("Skip the replay")
+  change_to(tabs[each(0, 1)], "The Goose")
+  wait(1s)
+  for tab in tabs { expect status(tab).starts_with("The goose rewrites") }
 }
 
 test "a tab that's behind goes on to the goose's answer when its replay ends or is skipped" {

@@ -174,6 +174,10 @@ pub fn Diary.change_opponent(edit self, bird: Opponent) -> Bool {
   claim @retry is none or @first_game() == before.first_game()
   claim not is_sound(before) or is_sound(self)
 
+  // No tab takes the change for a turn, or cuts a replay short for it.
+  claim @is_at_same_turn(before)
+  claim every earlier: Diary { @interrupts(earlier) == before.interrupts(earlier) }
+
   if bird == @opponent or @is_finished() { return false }
   handover = Handover { first_opponent: @first_game().opponent, turns_to_repeat: [] }
   if edit @retry is some(retry) { retry.handover = handover }
@@ -261,12 +265,22 @@ pub fn Diary.line_to_replay(self) -> Size? {
   if @turns.last() is some(:revise(line, _)) { line } else { none }
 }
 
+// It's still the same game, and the same try at it, if turns were taken or the bird was changed.
+fn Diary.is_same_game(self, other: Diary) -> Bool {
+  (@yard, @seed, @retry?.start) == (other.yard, other.seed, other.retry?.start)
+    and (@retry is none or @first_game() == other.first_game())
+}
+
+pub fn Diary.is_at_same_turn(self, other: Diary) -> Bool {
+  @is_same_game(other) and @turns == other.turns
+}
+
 // Whether this diary, which another tab has saved, ends the replay of `earlier`'s latest turn.
 pub fn Diary.interrupts(self, earlier: Diary) -> Bool {
   spec is_same_game = @yard == earlier.yard
-    and @opponent == earlier.opponent
     and @seed == earlier.seed
-    and @retry == earlier.retry
+    and @retry?.start == earlier.retry?.start
+    and if @retry is not none { @first_game() == earlier.first_game() }
 
   // The goose's answer doesn't, unless the player skipped to it. Nor does the same turn again.
   claim every turn: Turn {
@@ -282,8 +296,7 @@ pub fn Diary.interrupts(self, earlier: Diary) -> Bool {
   claim result or @turns.size <= earlier.turns.size + 1
   claim result or every at, turn in earlier.turns { @turns.get(at) == turn }
 
-  if (@yard, @opponent, @seed) != (earlier.yard, earlier.opponent, earlier.seed) { return true }
-  if @retry != earlier.retry { return true }
+  if not @is_same_game(earlier) { return true }
   if @turns == earlier.turns { return false }
   latest = @turns.last() else return true
   @turns != earlier.turns + [latest] or latest.order().side() == :scribe or @follows_skip

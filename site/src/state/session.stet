@@ -18,6 +18,9 @@ live saved =
 var replaying: Diary? = none
 var last_skipped: Diary? = none
 
+// This tab has already shown this diary's latest turn, so it mustn't replay that for a new bird.
+var caught_up_to: Diary? = @saved.value
+
 // A finished game that's being gone over in this tab, and how many of its turns are on show.
 pub data Review { diary: Diary, count: Size }
 pub var review: Review? = none
@@ -50,7 +53,8 @@ pub live is_scribes_turn = @is_waiting_for_turn and @game.mover == :scribe
 pub live is_gooses_turn = @is_waiting_for_turn and @game.mover == :goose
 
 pub fn play(turn: Turn) {
-  (seen, follows_skip) = (@shown, @last_skipped == @shown)
+  seen = @shown
+  follows_skip = @last_skipped is some(skipped) and skipped.is_at_same_turn(seen)
   was_added = @saved.change(it => it.add(turn, seen, follows_skip: follows_skip))
   if was_added { replay_any_revision() }
 }
@@ -62,8 +66,13 @@ pub fn start(yard: Yard, opponent: Opponent) {
 
 pub fn play_again() { start(@game.history.yard, @opponent) }
 
-pub fn change_opponent(bird: Opponent) {
-  if @saved.change(it => it.change_opponent(bird)) { @goose_survey = none }
+pub fn change_opponent(bird: Opponent) { _ = @saved.change(it => it.change_opponent(bird)) }
+
+// Whichever tab changed the bird, the new one hasn't weighed anything yet.
+task forget_survey {
+  restart on @opponent
+
+  @goose_survey = none
 }
 
 pub fn go_over() {
@@ -98,14 +107,16 @@ fn forget_last_turn() {
   close_review()
   @goose_survey = none
 
-  // A second try can come to the very same diary again, and that replay hasn't been skipped.
+  // A second try can come to the very same diary again, and that replay hasn't been seen or skipped.
   @last_skipped = none
+  @caught_up_to = none
 }
 
 // Another tab has saved. Its revision is replayed here too, so that this tab doesn't answer for the
 // goose while that one is still showing it.
 fn catch_up() {
   if @replaying is some(earlier) and not @saved.value.interrupts(earlier) { return }
+  if @caught_up_to is some(earlier) and @saved.value.is_at_same_turn(earlier) { return }
   forget_last_turn()
   replay_any_revision()
 }
@@ -116,6 +127,7 @@ task join_replay {
 }
 
 fn replay_any_revision() {
+  @caught_up_to = @saved.value
   if @saved.value.line_to_replay() is some(line) { replay_from(line) }
 }
 
