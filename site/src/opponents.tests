@@ -46,6 +46,12 @@ test "the birds are described as they are for a new game" {
   expect tab.texts(css("dialog label")) == described
 }
 
+test "the Rules mention the change" {
+  tab = open_level_game()
+  tab.click("Rules")
+  expect tab.has_text(role(:dialog), "Change opponent, beside the bird’s name")
+}
+
 test "leaving the dialog or confirming the present bird changes nothing" {
   tab = open_level_game()
   save = tab.stored(:local, storage_key)

@@ -52,6 +52,13 @@ pub view RulesDialog(on.close) {
       </li>
       <li>"There’s ink for {max_revisions} revisions, between the two of you."</li>
     </ul>
+    <h3>"Your opponent"</h3>
+    <ul>
+      <li>
+        "Until a game is over, Change opponent, beside the bird’s name, gives the goose’s coming turns to another bird. It’s free, as often as you like, and changes nothing that has been played."
+      </li>
+      <li>"Play again and Try this turn again use the bird that finished the game."</li>
+    </ul>
     <h3>"Going over a game"</h3>
     <ul>
       <li>
@@ -79,7 +86,7 @@ pub view RulesDialog(on.close) {
     <h3>"A second try"</h3>
     <ul>
       <li>
-        "Any turn of yours offers Try this turn again. Play resumes from just before it, by the same rules, and the goose answers the same turns as it did before. A second try is saved like any game, and can be gone over too."
+        "Any turn of yours offers Try this turn again. Play resumes from just before it, by the same rules, and the goose answers the same turns as it did before, until you change the opponent. A second try is saved like any game, and can be gone over too."
       </li>
       <li>
         "The first game is kept, however many tries you make. Back to the first game drops the try and restores it. New game and Play again drop both."
