@@ -85,7 +85,7 @@ Where the brief is silent:
 - A diary's game is what comes of playing its turns in order. Each revision is listed once, with the histories from just before and just after it.
 - A turn is added exactly when it's legal and the diary is still the one that the caller saw, and nothing else changes but the note of whether a replay was skipped to reach it.
 - The goose's answer counts as interrupting a replay only if it followed a skip. A turn of the scribe's, another game or a try from another turn always does.
-- Saved text is accepted exactly when it decodes to a game by the rules, and such a game reads back as it was written. A second try also needs a finished first game by the rules, and a start that it has reached. No saved text makes the reading panic.
+- Saved text is accepted exactly when it decodes to a game by the rules, and such a game reads back as it was written. A second try also needs a finished first game by the rules, a start that it has reached, and only legal turns for the goose to repeat. No saved text makes the reading panic.
 - A diary that's cut short at a turn holds just the turns so far, so its game and its revisions are as they stood then. Each lead for the chart is the scribe's as it stood after that turn.
 
 **A second try**
@@ -93,7 +93,14 @@ Where the brief is silent:
 - It begins exactly when the game is finished, the turn was the scribe's, and the diary is still the one that the caller saw. It has the turns before that one, and the same yard, opponent and seed. Its turns are added by the same rule as any game's.
 - Neither a turn nor a further try changes the first game. Going back restores that game, finished, exactly when the diary is a try at the first game that the caller saw.
 - Starting a try interrupts a replay, and neither that nor going back leaves a revision to replay.
-- The first game's next turn is offered for the goose exactly when the try has repeated that game so far, and it's then legal.
+- An earlier game's next turn is offered for the goose exactly when the try has repeated that game so far, with no change of opponent, and it's then legal. That game is the first one, or the try that this one was begun from if an earlier try had its opponent changed.
+
+**Changing the opponent**
+
+- The diary takes the chosen bird exactly when that's another bird and the game isn't finished. Otherwise nothing changes.
+- A change leaves the yard, the seed and every turn as they were, and so the record, ink, quill and loan too. The diary can still be saved and read back.
+- A change doesn't count as a turn, and makes no difference to whether a diary interrupts a replay.
+- In a second try, it leaves the first game and that game's bird alone, and leaves the new bird no earlier answers to repeat.
 
 **The owl's verdict**
 
@@ -107,7 +114,7 @@ Where the brief is silent:
 - Each bird takes a legal turn with the greatest worth at its own depth, once its vanity is added to revisions. It always comes up with one unless the game is over: the search ends, and doesn't panic unless it runs out of stack or memory.
 - A bird that could win with the last line either does so, or revises and leaves the scribe no winning reply.
 
-The compiler also checks that only `session.play`, `session.start`, `session.try_again` and `session.go_back` write to the browser's storage, and that only `session.start` draws a random number.
+The compiler also checks that only `session.play`, `session.start`, `session.change_opponent`, `session.try_again` and `session.go_back` write to the browser's storage, and that only `session.start` draws a random number.
 
 ### Where the proofs stop
 
@@ -119,6 +126,7 @@ The compiler also checks that only `session.play`, `session.start`, `session.try
 ## What's only tested
 
 - That the page plays the bird that was chosen, and never plays a turn that was thought out for another game. That *Ask the owl* looks two turns ahead, and favors the better of its suggestions.
+- That a new bird takes the very next turn, with the same answer in every tab, and isn't credited with the last one's search. That a change keeps drafts open, and ends or sets off no replay in any tab.
 - That no turn is taken while a different order is on show, and that the page offers just the turns that the rules allow, including all 36 hopeless orders.
 - When the page scrolls, and what's then in view.
 - That a replay runs to its end, whenever tabs are opened, reloaded or closed.
@@ -129,7 +137,7 @@ The compiler also checks that only `session.play`, `session.start`, `session.try
 - The browser's storage, including a damaged save, full storage and two tabs.
 - Everything that's drawn, worded or clicked. Among the page tests are three whole games, in which the drawn yard is compared with a separate model that replays the words of the drawn record: after every round, in every draft and at each line of every replay. A draft's score and swing are compared with it too.
 
-No test covers a browser that can't start a worker, where the same search runs on the page's own thread. A browser has no lock on its storage, so if two tabs save within a few milliseconds, one of the scribe's turns or a press of *Back to the first game* may be lost. The goose's turn can't be, since every tab gives it the same answer.
+No test covers a browser that can't start a worker, where the same search runs on the page's own thread. A browser has no lock on its storage, so if two tabs save within a few milliseconds, one of the scribe's turns, a change of opponent or a press of *Back to the first game* may be lost. The goose's turn can't be, since every tab gives it the same answer, except that a change of opponent in that instant may have the new bird take the turn afresh, in every tab.
 
 ## The code
 
