@@ -181,7 +181,7 @@ test "the Rules explain going over a game, slips and second tries" {
   tab = open_tab("/")
   tab.click("Rules")
   expect tab.texts(css("dialog h3"))[2..]
-    == ["Going over a game", "The owl’s verdict", "A second try"]
+    == ["Your opponent", "Going over a game", "The owl’s verdict", "A second try"]
   for words in ["counts pieces too", "a sure win passed up", "Back to the first game"] {
     expect tab.has_text(role(:dialog), words)
   }

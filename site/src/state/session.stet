@@ -107,7 +107,8 @@ fn forget_last_turn() {
   close_review()
   @goose_survey = none
 
-  // A second try can come to the very same diary again, and that replay hasn't been seen or skipped.
+  // A second try can come to the very same diary again, and that replay hasn't been seen or
+  // skipped.
   @last_skipped = none
   @caught_up_to = none
 }

@@ -1,4 +1,5 @@
-// The dialogs in which to choose an opponent and a yard for a new game, or an opponent for this one.
+// The dialogs in which to choose an opponent and a yard for a new game, or an opponent for this
+// one.
 import widgets/dialog
 import ../rules/board { Board }
 import ../rules/opponent { Opponent }
