@@ -82,44 +82,46 @@ Where the brief is silent:
 
 **The saved game,** from which the page gets its game and its histories
 
-- A diary's game is what comes of playing its turns in order. Each revision is listed once, with the histories from just before and just after it.
-- A turn is added exactly when it's legal and the diary is still the one that the caller saw, and nothing else changes but the note of whether a replay was skipped to reach it.
-- The goose's answer counts as interrupting a replay only if it followed a skip. A turn of the scribe's, another game or a try from another turn always does.
-- Saved text is accepted exactly when it decodes to a game by the rules, and such a game reads back as it was written. A second try also needs a finished first game by the rules, a start that it has reached, and only legal turns for the goose to repeat. No saved text makes the reading panic.
-- A diary that's cut short at a turn holds just the turns so far, so its game and its revisions are as they stood then. Each lead for the chart is the scribe's as it stood after that turn.
+- The game is what comes of playing the saved turns in order. Each revision is listed once, with the histories from just before and just after it.
+- A turn is added exactly when it's legal and the save hasn't changed since the turn was chosen. It leaves the earlier turns, the yard, the opponent and the seed alone.
+- A save is accepted exactly when it holds a game by the rules, and such a game reads back as it was written. A second try also needs a finished first game by the rules, all the turns from before it began, and only legal answers for the goose to repeat. No damage to a save crashes the reading.
+- A game that's cut short at a turn, for going over it, is just as it stood then, with nothing of later revisions. So is each lead for the chart.
+- The goose's answer in another tab is a reason to end a replay only if you skipped to that answer. A turn of yours, another game or a try from another turn always is.
 
 **A second try**
 
-- It begins exactly when the game is finished, the turn was the scribe's, and the diary is still the one that the caller saw. It has the turns before that one, and the same yard, opponent and seed. Its turns are added by the same rule as any game's.
-- Neither a turn nor a further try changes the first game. Going back restores that game, finished, exactly when the diary is a try at the first game that the caller saw.
-- Starting a try interrupts a replay, and neither that nor going back leaves a revision to replay.
-- An earlier game's next turn is offered for the goose exactly when the try has repeated that game so far, with no change of opponent, and it's then legal. That game is the first one, or the try that this one was begun from if an earlier try had its opponent changed.
+- It begins exactly when the game is finished, the turn was yours, and the save hasn't changed since you began going over the game. It has the turns before that one, and the same yard, opponent and seed. Its turns follow the same rules as any game's.
+- Neither a turn nor a further try changes the first game. Going back restores that game, finished, unless another tab has dropped the try or replaced the game.
+- Starting a try is a reason to end a replay, and neither that nor going back leaves a revision to replay.
+- The goose has an earlier answer to repeat exactly when the try has followed the earlier game so far, and its opponent hasn't been changed. That answer is legal. [Going over a game](#going-over-a-game) says which game is repeated.
 
 **Changing the opponent**
 
-- The diary takes the chosen bird exactly when that's another bird and the game isn't finished. Otherwise nothing changes.
-- A change leaves the yard, the seed and every turn as they were, and so the record, ink, quill and loan too. The diary can still be saved and read back.
-- A change doesn't count as a turn, and makes no difference to whether a diary interrupts a replay.
+- The save takes the chosen bird exactly when that's another bird and the game isn't finished. Otherwise nothing changes.
+- A change leaves the yard, the seed and every turn as they were, and so the record, ink, quill and loan too. The game can still be saved and read back.
+- A change doesn't count as a turn, and is never a reason to end a replay.
 - In a second try, it leaves the first game and that game's bird alone, and leaves the new bird no earlier answers to repeat.
 
 **The owl's verdict**
 
-- It lists each slip of the scribe's once, and nothing else, with its cost by plain minimax two turns ahead in the game as it stood. The worst is first, and the earlier on a tie.
+- It lists each slip of the scribe's once, and nothing else, with its cost in the game as it stood, once the goose has made its best reply. The worst is first, and the earlier on a tie.
 - The turn that it prefers is the one that its counsel calls wisest there. That turn was legal, none was worth more, and it's worth more than the one that was played.
 - A turn that it takes for a sure win wins at once, or after any reply.
 
 **The search**
 
-- It's given every legal order and revision, and nothing else. It finds the best of each and its worth, just as plain minimax would at that depth, judging each board by the replay of the whole amended record. rules/minimax.stet says what a board is worth, and that a win outweighs any lead.
-- Each bird takes a legal turn with the greatest worth at its own depth, once its vanity is added to revisions. It always comes up with one unless the game is over: the search ends, and doesn't panic unless it runs out of stack or memory.
+- It weighs every legal order and revision, and nothing else. It finds the best of each and its worth, just as trying every reply for as many turns ahead would (plain minimax). Each board is judged by the replay of the whole amended record. rules/minimax.stet says what a board is worth, and that a win outweighs any lead.
+- Each bird chooses the best legal turn as far ahead as it looks, with a bonus of two squares for revising if it's the Goose. That doesn't cover an answer that's repeated in a second try, which may have been another bird's.
+- A bird always comes up with a turn unless the game is over. The search ends, and doesn't crash unless it runs out of stack or memory.
 - A bird that could win with the last line either does so, or revises and leaves the scribe no winning reply.
 
 The compiler also checks that only `session.play`, `session.start`, `session.change_opponent`, `session.try_again` and `session.go_back` write to the browser's storage, and that only `session.start` draws a random number.
 
 ### Where the proofs stop
 
-- They end at the functions in rules/. That state/ and views/ call the right one with the right values is only tested.
-- The claims take the tables and constants as given: the compass, the homes, the obstacles, the 20 lines, six revisions and three-turn loan, and each bird's depth and vanity. They also share one-line helpers with the code, such as `Board.place` and `Order.side`. Those are only tested.
+- They end at the functions in rules/. That state/ and views/ call the right one with the right values is only tested. So it's proved when a replay should end, for example, but only tested that each tab then ends it.
+- They're about one save at a time, and a browser has no lock on its storage. If two tabs save within a few milliseconds, a turn of yours, a change of opponent or a press of *Back to the first game* may be lost, with no warning. Every tab plays for the goose, so its turn isn't lost, but a change of opponent in that instant may replace it with the new bird's.
+- The claims take the tables and constants as given: the compass, the homes, the obstacles, the 20 lines, six revisions and three-turn loan, how far each bird looks, and its bonus for revising. They also share one-line helpers with the code, such as `Board.place` and `Order.side`. Those are only tested.
 - The proofs about the search and about saved text rely on Stet's libraries, parts of which are assumed and not proved.
 - A caller that passes an illegal turn to `Game.after`, or a line that isn't in the record, is stopped by a check at run time.
 
@@ -137,7 +139,7 @@ The compiler also checks that only `session.play`, `session.start`, `session.cha
 - The browser's storage, including a damaged save, full storage and two tabs.
 - Everything that's drawn, worded or clicked. Among the page tests are three whole games, in which the drawn yard is compared with a separate model that replays the words of the drawn record: after every round, in every draft and at each line of every replay. A draft's score and swing are compared with it too.
 
-No test covers a browser that can't start a worker, where the same search runs on the page's own thread. A browser has no lock on its storage, so if two tabs save within a few milliseconds, one of the scribe's turns, a change of opponent or a press of *Back to the first game* may be lost. The goose's turn can't be, since every tab gives it the same answer, except that a change of opponent in that instant may have the new bird take the turn afresh, in every tab.
+No test covers a browser that can't start a worker, where the same search runs on the page's own thread.
 
 ## The code
 
