@@ -159,18 +159,21 @@ export async function openGame(turns, opponent = "goose") {
   return tab.load()
 }
 
-// Runs each test, and ends the script.
+// Runs the tests, several at a time since they mostly wait, and ends the script.
 export async function runTests(tests) {
+  const waiting = Object.entries(tests).values()
   let failures = 0
-  for (const [title, test] of Object.entries(tests)) {
-    try {
-      await test()
-      console.log(`ok: ${title}`)
-    } catch (error) {
-      failures += 1
-      console.log(`FAILED: ${title}\n${error.message}`)
+  await Promise.all(Array.from({ length: 4 }, async () => {
+    for (const [title, test] of waiting) {
+      try {
+        await test()
+        console.log(`ok: ${title}`)
+      } catch (error) {
+        failures += 1
+        console.log(`FAILED: ${title}\n${error.message}`)
+      }
     }
-  }
+  }))
 
   send("Browser.close")
   await new Promise(resolve => chromium.on("exit", resolve))
