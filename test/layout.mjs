@@ -42,8 +42,9 @@ function findFaults() {
       if (overlap(word.box, other.box)) faults.add(`${word.name} runs into ${other.name}`)
     }
 
+    // A square's figure is framed by its disc, which may stand aside from the square.
     for (let frame = word.element; frame !== document.body; frame = frame.parentElement) {
-      if (!isFilled(frame) && !frame.matches("button, svg, .score")) continue
+      if (!isFilled(frame) && !frame.matches("button:not(.target), svg, .score")) continue
       const { left, right } = frame.getBoundingClientRect()
       if (word.box.left < left - 0.5 || word.box.right > right + 0.5) faults.add(`${word.name} sticks out of ${nameOf(frame)}`)
     }
@@ -70,7 +71,7 @@ const phones = [320, 360, 390].flatMap(width => [[width, 800, 16], [width, 800, 
 // Each layout is at its tightest just past a breakpoint, so the widths are close together, and
 // closest on phones. A short window makes the yard small.
 const widths = [320, 340, 360, 375, 384, 390, 412, 430, 450, 480, 520, 600, 768, 800, 864, 960, 1024, 1152, 1296, 1440]
-const everySize = widths.flatMap(width => [16, 18, 20].map(textSize => [width, textSize === 18 ? 800 : 600, textSize]))
+const everySize = [16, 18, 20].flatMap(textSize => widths.map(width => [width, textSize === 18 ? 800 : 600, textSize]))
 
 async function expectLegible(tab, sizes) {
   const faults = []

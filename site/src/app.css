@@ -32,7 +32,9 @@ main {
 }
 
 section { display: flex; flex-direction: column }
-#yard { gap: 0.6rem }
+
+/* The yard's column can be as narrow on a tablet as on a phone, so what's in it goes by its width. */
+#yard { gap: 0.6rem; container: yard / inline-size }
 
 /* The owl's verdict makes the margin long, and the record mustn't stretch out of the window with it. */
 .reviewed #record { align-self: start }

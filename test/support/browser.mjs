@@ -132,7 +132,8 @@ class Tab {
   }
 
   async resize(width, height, textSize) {
-    await this.send("Page.setFontSizes", { fontSizes: { standard: textSize } })
+    if (textSize !== this.textSize) await this.send("Page.setFontSizes", { fontSizes: { standard: textSize } })
+    this.textSize = textSize
     await this.send("Emulation.setDeviceMetricsOverride", { width, height, deviceScaleFactor: 1, mobile: false })
   }
 

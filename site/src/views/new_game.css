@@ -1,5 +1,5 @@
 .new-game { width: 38rem }
-.choices { display: grid; grid-template-columns: repeat(3, minmax(0, 1fr)); gap: 0.5rem }
+.choices { display: grid; grid-template-columns: repeat(3, 1fr); gap: 0.5rem }
 
 label {
   position: relative;
@@ -22,3 +22,11 @@ label:has(:focus-visible) { outline: 2px solid var(--ink); outline-offset: 2px }
 /* The radio button covers its whole card, unseen. */
 input { position: absolute; inset: 0; z-index: 1; width: 100%; height: 100%; margin: 0; opacity: 0; cursor: pointer }
 footer { align-items: center; justify-content: end }
+
+/* Three cards abreast would be narrower than their words. */
+@media (width < 24rem) {
+  .choices { grid-template-columns: 1fr }
+  label:has([name="yard"]) { display: grid; grid-template-columns: 1fr 3.5rem; align-items: center }
+  label > :global(*) { grid-column: auto }
+  footer small { flex-basis: 100% }
+}

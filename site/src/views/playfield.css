@@ -62,8 +62,6 @@ button {
 
 .date, .retry {
   position: absolute;
-  top: -0.3rem;
-  left: 0.8rem;
   margin: 0;
   padding: 0.1rem 0.7rem;
   border-radius: 3px;
@@ -71,6 +69,18 @@ button {
   background: var(--rubric);
   font-size: max(0.75rem, 3.2cqw);
   font-style: italic;
+  line-height: 1.2;
 }
 
-.retry { right: 0.8rem; left: auto; background: var(--scribe-ink) }
+/* Each label has a side of the fence to itself, so that neither can cover the other. */
+.date { top: -0.3rem; left: 0.4rem }
+.retry { right: 0.4rem; bottom: -0.3rem; background: var(--scribe-ink) }
+
+/* On a small yard they'd cover the compass and the squares, so they stand outside the fence. */
+@container yard (width < 22.25rem) {
+  .playfield { margin-top: 0.6rem; scroll-margin-top: 1.2rem }
+  .playfield:has(.retry) { margin-bottom: 0.8rem }
+  .date { top: auto; bottom: 100% }
+  .retry { top: 100%; bottom: auto }
+  .target.capture span { translate: 25% 0 }
+}

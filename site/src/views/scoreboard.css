@@ -9,19 +9,19 @@ p { margin: 0; line-height: 1 }
 .portrait, .today {
   flex: none;
   order: -1;
-  width: clamp(2.2rem, 9vw, 3.3rem);
-  min-height: clamp(2.2rem, 9vw, 3.3rem);
+  width: clamp(2.2rem, 25cqw - 3.4rem, 3.3rem);
+  min-height: clamp(2.2rem, 25cqw - 3.4rem, 3.3rem);
   padding: 0.2rem;
   border-radius: 0.6rem;
   background: var(--side-wash);
 }
 
 .today { display: grid; place-content: center; align-self: stretch; color: var(--ink); text-align: center }
-.today small { color: inherit; font-size: clamp(0.8rem, 3vw, 0.95rem); font-variant-caps: normal }
+.today small { color: inherit; font-size: clamp(0.8rem, 3.4cqw, 0.95rem); font-variant-caps: normal }
 .today b { margin-top: 0.15rem; font-size: 1.4rem }
 
 .inkstand { position: relative; display: grid; align-content: center; justify-items: center; gap: 0.45rem }
-.inkstand p { color: var(--side-ink); font-size: 0.92rem; white-space: nowrap }
+.inkstand p { color: var(--side-ink); font-size: 0.92rem; text-align: center; text-wrap: balance }
 .drops { display: flex; gap: 0.15rem; margin-top: 0.5rem }
 .drops svg { width: 0.85rem; fill: #201a26; stroke: #201a26; transition: fill 0.6s }
 .drops .spent { fill: transparent; stroke: var(--faded-ink) }
@@ -31,3 +31,12 @@ p { margin: 0; line-height: 1 }
 .inkstand.goose .quill { left: calc(100% - 2.3rem); scale: 1 }
 .dry .quill { opacity: 0.3 }
 .dry p { color: var(--faded-ink) }
+
+/* With no room between the scores, the inkstand has a row of its own. */
+@container yard (width < 22.25rem) {
+  .scoreboard { grid-template-columns: 1fr 1fr; row-gap: 0.1rem }
+  .inkstand { display: flex; grid-area: 2 / span 2; align-items: center; justify-content: center; gap: 0.35rem }
+  .inkstand.goose { flex-direction: row-reverse }
+  .drops { flex: none; margin-top: 0 }
+  .quill { position: static; flex: none; width: 1.5rem }
+}
