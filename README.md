@@ -18,6 +18,7 @@ It's written in Stet, and needs Node 22.15 or later to build. Stet's pages are e
 - **Ask the owl** runs the goose's search for you, on any turn of yours. It offers its best order, hopeless or not, and its best revision, and calls one of them the wisest. Pressing one only puts it on show.
 - **The page scrolls only for what you do.** Opening a draft or pressing a suggestion brings the yard and its buttons into view, or the yard first if the window is too short for both. A draft brings the scoreboard too, if there's room for all three. Asking the owl brings its answer into view. On a phone, the record comes straight after the yard's buttons, or after the chart in a review.
 - **Every word is whole and uncovered** from 320 pixels wide upward, with text of 16 to 20 pixels, and nothing scrolls sideways. Where there's little room, the ink has a row of its own, the yard's labels stand outside its fence, and a dialog's cards are stacked.
+- **With forced colors,** as in high contrast, a chosen card has a thick border, the record's current line is outlined, and the ink, blots and charts take the theme's colors.
 - **New game** has three yards, and three opponents who look one, two or three turns ahead. **Rules** lists the keys.
 
 The game is saved in the browser after each turn, and is the same in every tab. Each open tab replays a revision, whichever one made it, and so does a tab that's opened or reloaded before the goose has answered yours. A replay runs to its end unless you skip it, take a turn, start a new game or a second try, or go back to the first game. So a tab that's behind shows the goose's answer once its own replay is over, unless you skipped to that answer in another. The goose's ties are settled by a seed that's saved with the game, so reloading doesn't change its answer.

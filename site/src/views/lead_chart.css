@@ -16,3 +16,13 @@ circle.new { fill: var(--rubric) }
 .legend { display: flex; justify-content: center; gap: 1rem; color: var(--faded-ink); font-size: 0.85rem }
 .legend span { display: flex; align-items: center; gap: 0.25rem }
 .legend svg { width: 1rem; height: 1rem }
+
+/* The browser forces the color of the ground under a drawing, but not of the drawing. */
+@media (forced-colors: active) {
+  rect { fill: none; stroke: CanvasText }
+  text, .diamond { fill: CanvasText }
+  .cursor, .old, .turns { stroke: CanvasText; opacity: 1 }
+  .new, .ring { stroke: LinkText }
+  circle.old { fill: Canvas }
+  circle.new { fill: LinkText }
+}

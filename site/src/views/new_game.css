@@ -30,3 +30,8 @@ footer { align-items: center; justify-content: end }
   label > :global(*) { grid-column: auto }
   footer small { flex-basis: 100% }
 }
+
+/* Forced colors drop the shadow, and make all the borders and names alike. */
+@media (forced-colors: active) {
+  label:has(:checked) { padding: calc(0.5rem - 5px); border: 7px solid Highlight }
+}

@@ -57,5 +57,10 @@ button:active { translate: none; scale: none; transform: none }
   .blank:not(.next) { display: none }
 }
 
+@media (forced-colors: active) {
+  .blot { fill: CanvasText }
+  .current { outline: 2px solid Highlight }
+}
+
 @keyframes write { from { clip-path: inset(0 100% 0 0) } to { clip-path: inset(0) } }
 @keyframes splash { from { scale: 0 } }

@@ -40,3 +40,8 @@ p { margin: 0; line-height: 1 }
   .drops { flex: none; margin-top: 0 }
   .quill { position: static; flex: none; width: 1.5rem }
 }
+
+@media (forced-colors: active) {
+  .drops svg { fill: CanvasText; stroke: CanvasText }
+  .drops .spent { stroke: CanvasText }
+}
