@@ -9,21 +9,37 @@ const goose = [[], ["Gray piece, two steps north"], "The goose wrote", ".entry .
 const counsel = [firstTurns(8), ["Ask the owl"], "wisest", ".suggestion"]
 const verdict = [firstTurns(26), ["Go over the game"], "4 slips", ".slip"]
 
-const everyRequest = () => true
+// The owl is still waiting when the goose begins to.
+const overlap = [[], ["Ask the owl", ...goose[1]], ...goose.slice(2)]
 
-async function ask([turns, clicks, words, selector], holds) {
+const working = () => {}
+const stalls = {
+  "every request hangs": ({ site }) => { site.holds = () => true },
+  "only the next one hangs": ({ site }) => { let count = 0; site.holds = () => count++ === 0 },
+  "requests get through after 4 s": ({ site }) => { site.holds = () => true; setTimeout(site.release, 4000) },
+}
+
+async function scriptTime(tab) {
+  const { metrics } = await tab.send("Performance.getMetrics")
+  return metrics.find(metric => metric.name === "ScriptDuration").value
+}
+
+// `work` is how long the page's own thread ran scripts while it waited.
+async function ask([turns, clicks, words, selector], setUp) {
   const tab = await openGame(turns)
-  tab.site.holds = holds
+  await setUp(tab)
+  await tab.send("Performance.enable", { timeDomain: "threadTicks" })
   await tab.click(...clicks)
-  const start = Date.now()
+  const start = Date.now(), before = await scriptTime(tab)
   await tab.waitFor(words)
-  return { tab, time: Date.now() - start, answer: await tab.texts(selector) }
+  return { tab, time: Date.now() - start, work: (await scriptTime(tab)) - before, answer: await tab.texts(selector) }
 }
 
 // Once the requests get through, nothing may change.
-async function expectUsualAnswer(question, holds) {
-  const usual = await ask(question, () => false)
-  const { tab, time, answer } = await ask(question, holds)
+async function expectUsualAnswer(question, stall) {
+  const usual = await ask(question, working)
+  await usual.tab.close()
+  const { tab, time, answer } = await ask(question, stall)
   assert.deepEqual(answer, usual.answer)
   assert.ok(time <= usual.time + 5000, `it took ${time} ms, and usually takes ${usual.time}`)
 
@@ -34,13 +50,30 @@ async function expectUsualAnswer(question, holds) {
   return tab
 }
 
+// As on a slow device, a worker that has started takes longer than any wait for the network.
+const slowWorkers = tab => tab.run(() => {
+  const post = Worker.prototype.postMessage
+  Worker.prototype.postMessage = function (...message) {
+    setTimeout(() => post.apply(this, message), this.hasStarted ? 6000 : 0)
+    this.hasStarted = true
+  }
+})
+
 await runTests({
   async "the goose answers once, though every request hangs"() {
-    const tab = await expectUsualAnswer(goose, everyRequest)
+    const tab = await expectUsualAnswer(goose, stalls["every request hangs"])
     assert.deepEqual(await tab.texts(".entry .order"), ["Gray piece, two steps north.", "White piece, three steps south."])
     await tab.waitFor("Your turn.")
   },
 
-  "the owl gives its counsel": () => expectUsualAnswer(counsel, everyRequest),
-  "the owl finds the same slips": () => expectUsualAnswer(verdict, everyRequest),
+  ...Object.fromEntries(Object.entries({ goose, counsel, verdict, overlap }).flatMap(([name, question]) =>
+    Object.entries(stalls).map(([title, stall]) => [`${name}: ${title}`, () => expectUsualAnswer(question, stall)]))),
+
+  async "with a working network, the page's own thread doesn't search, however long that takes"() {
+    const searching = (await ask(verdict, stalls["every request hangs"])).work
+    for (const setUp of [working, slowWorkers]) {
+      const { work } = await ask(verdict, setUp)
+      assert.ok(work < searching / 2, `the page worked for ${work} s, and a search takes ${searching}`)
+    }
+  },
 })

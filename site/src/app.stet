@@ -1,7 +1,9 @@
+import worker
 import ./state/comparison
 import ./state/keys
 import ./state/owl
 import ./state/session
+import ./state/thinking
 import ./views/counsel { Counsel, Slips }
 import ./views/heckler { Heckler }
 import ./views/histories { Histories }
@@ -26,6 +28,10 @@ claim never uses Storage.set except [
 // Every tab plays for the goose, and they must agree. So nothing is left to chance once a game has
 // begun.
 claim never uses Random except [session.start]
+
+// A worker's script is the only thing that the page waits on the network for, and it may never
+// come. So every search goes through the one function that's tested on a stalled network.
+claim never uses worker.Workers except [thinking.aside]
 
 type Dialog = rules | new_game | opponent
 
