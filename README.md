@@ -16,6 +16,7 @@ It's written in Stet, and needs Node 22.15 or later to build. Stet's pages are e
 - **No turn is taken while a different order is on show.** If you're previewing another square when you press Enter or *Rewrite history*, that press only brings your own choice back into view.
 - **Two Histories** shows the old record and the new one together, for a draft or for any revision so far. Its slider steps through both.
 - **Ask the owl** runs the goose's search for you, on any turn of yours. It offers its best order, hopeless or not, and its best revision, and calls one of them the wisest. Pressing one only puts it on show.
+- **The goose and the owl think in a worker,** so the page isn't held up. A worker's script comes over the network. If one hasn't started in three seconds, that search runs on the page's own thread, and gives the same answer.
 - **The page scrolls only for what you do.** Opening a draft or pressing a suggestion brings the yard and its buttons into view, or the yard first if the window is too short for both. A draft brings the scoreboard too, if there's room for all three. Asking the owl brings its answer into view. On a phone, the record comes straight after the yard's buttons, or after the chart in a review.
 - **Every word is whole and uncovered** from 320 pixels wide upward, with text of 16 to 20 pixels, and nothing scrolls sideways. Where there's little room, the ink has a row of its own, the yard's labels stand outside its fence, and a dialog's cards are stacked.
 - **With forced colors,** as in high contrast, a chosen card has a thick border, the record's current line is outlined, and the ink, blots and charts take the theme's colors.
@@ -117,7 +118,7 @@ Where the brief is silent:
 - A bird always comes up with a turn unless the game is over. The search ends, and doesn't crash unless it runs out of stack or memory.
 - A bird that could win with the last line either does so, or revises and leaves the scribe no winning reply.
 
-The compiler also checks that only `session.play`, `session.start`, `session.change_opponent`, `session.try_again` and `session.go_back` write to the browser's storage, and that only `session.start` draws a random number.
+The compiler also checks that only `session.play`, `session.start`, `session.change_opponent`, `session.try_again` and `session.go_back` write to the browser's storage, that only `session.start` draws a random number, and that only `thinking.aside` uses a worker.
 
 ### Where the proofs stop
 
@@ -140,8 +141,6 @@ The compiler also checks that only `session.play`, `session.start`, `session.cha
 - That no turn is counted twice when the page says how many were weighed.
 - The browser's storage, including a damaged save, full storage and two tabs.
 - Everything that's drawn, worded or clicked. Among the page tests are three whole games, in which the drawn yard is compared with a separate model that replays the words of the drawn record: after every round, in every draft and at each line of every replay. A draft's score and swing are compared with it too.
-
-No test covers a browser that can't start a worker, where the same search runs on the page's own thread.
 
 ## The code
 

@@ -12,6 +12,15 @@ const verdict = [firstTurns(26), ["Go over the game"], "4 slips", ".slip"]
 // The owl is still waiting when the goose begins to.
 const overlap = [[], ["Ask the owl", ...goose[1]], ...goose.slice(2)]
 
+// As on a slow device, a worker that has started takes this much longer over each job.
+const slowWorkers = (tab, delay) => tab.run(delay => {
+  const post = Worker.prototype.postMessage
+  Worker.prototype.postMessage = function (...message) {
+    setTimeout(() => post.apply(this, message), this.hasStarted ? delay : 0)
+    this.hasStarted = true
+  }
+}, delay)
+
 const working = () => {}
 const stalls = {
   "every request hangs": ({ site }) => { site.holds = () => true },
@@ -19,20 +28,24 @@ const stalls = {
   "requests get through after 4 s": ({ site }) => { site.holds = () => true; setTimeout(site.release, 4000) },
 }
 
-async function scriptTime(tab) {
-  const { metrics } = await tab.send("Performance.getMetrics")
-  return metrics.find(metric => metric.name === "ScriptDuration").value
-}
-
-// `work` is how long the page's own thread ran scripts while it waited.
 async function ask([turns, clicks, words, selector], setUp) {
   const tab = await openGame(turns)
   await setUp(tab)
-  await tab.send("Performance.enable", { timeDomain: "threadTicks" })
   await tab.click(...clicks)
-  const start = Date.now(), before = await scriptTime(tab)
+  const start = Date.now()
   await tab.waitFor(words)
-  return { tab, time: Date.now() - start, work: (await scriptTime(tab)) - before, answer: await tab.texts(selector) }
+  return { tab, time: Date.now() - start, answer: await tab.texts(selector) }
+}
+
+// How many calls the page's own thread makes for a verdict.
+async function countCalls(setUp) {
+  const { tab } = await ask(verdict, async tab => {
+    await tab.send("Profiler.enable")
+    await tab.send("Profiler.startPreciseCoverage", { callCount: true })
+    await setUp(tab)
+  })
+  const { result } = await tab.send("Profiler.takePreciseCoverage")
+  return result.flatMap(script => script.functions).reduce((sum, { ranges }) => sum + ranges[0].count, 0)
 }
 
 // Once the requests get through, nothing may change.
@@ -50,15 +63,6 @@ async function expectUsualAnswer(question, stall) {
   return tab
 }
 
-// As on a slow device, a worker that has started takes longer than any wait for the network.
-const slowWorkers = tab => tab.run(() => {
-  const post = Worker.prototype.postMessage
-  Worker.prototype.postMessage = function (...message) {
-    setTimeout(() => post.apply(this, message), this.hasStarted ? 6000 : 0)
-    this.hasStarted = true
-  }
-})
-
 await runTests({
   async "the goose answers once, though every request hangs"() {
     const tab = await expectUsualAnswer(goose, stalls["every request hangs"])
@@ -69,11 +73,16 @@ await runTests({
   ...Object.fromEntries(Object.entries({ goose, counsel, verdict, overlap }).flatMap(([name, question]) =>
     Object.entries(stalls).map(([title, stall]) => [`${name}: ${title}`, () => expectUsualAnswer(question, stall)]))),
 
+  "a second worker's request hangs while the first is busy": () => expectUsualAnswer(overlap, tab => {
+    let count = 0
+    tab.site.holds = () => count++ > 0
+    return slowWorkers(tab, 1200)
+  }),
+
   async "with a working network, the page's own thread doesn't search, however long that takes"() {
-    const searching = (await ask(verdict, stalls["every request hangs"])).work
-    for (const setUp of [working, slowWorkers]) {
-      const { work } = await ask(verdict, setUp)
-      assert.ok(work < searching / 2, `the page worked for ${work} s, and a search takes ${searching}`)
-    }
+    const [searching, ...others] = await Promise.all(
+      [stalls["every request hangs"], working, tab => slowWorkers(tab, 6000)].map(countCalls),
+    )
+    assert.ok(others.every(calls => calls < searching / 2), `it made ${others} calls, and ${searching} to search`)
   },
 })

@@ -131,6 +131,7 @@ test "the goose says how many orders and revisions it weighed" {
   tab = open_game(pacing(1))
   wait(1s)
   expect tab.texts(css(".effort")) == ["The Gosling last weighed 12 orders."]
+  tab.close()
 
   // It's the same position again, and lines 2 and 4 could each have been any other order.
   later = open_game(pacing(5))
@@ -182,7 +183,7 @@ test "a new bird isn't credited with the old one's search" {
 }
 
 test "a turn that was thought out for one game is never played in another" {
-  // The goose pauses for 900 ms, and then searches for 10. The gosling's answer is legal in the
+  // The goose pauses for 900 ms, and then thinks for 20. The gosling's answer is legal in the
   // second game too, but the gander has a better one.
   turns = ["plum 1 east", "white 1 west", "gray 1 east"]
   tab = open_game(turns)

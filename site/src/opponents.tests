@@ -97,7 +97,7 @@ test "the opponent can be changed during the owl's counsel, which stays, as does
 }
 
 test "the new bird takes a turn that the last one had begun to think about" {
-  // The goose pauses for 900 ms, and then searches for 10.
+  // The goose pauses for 900 ms, and then thinks for 20.
   tab = open_level_game()
   give(tab, "Blue", "two steps north")
   wait(each(0ms, 905ms))

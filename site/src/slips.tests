@@ -61,13 +61,13 @@ test "the wisest turn is the one that the owl offers if it's asked then" {
 }
 
 test "stepping goes on while the owl is weighing, and doesn't hold it up" {
-  // A search takes 10 ms in a test.
+  // In a test, a worker takes 10 ms to start, and 10 more to search.
   tab = open_game(squandered)
   tab.click("Go over the game")
-  wait(6ms)
+  wait(12ms)
   tab.click("Next turn")
   expect finding(tab) == "The Owl is weighing your turns…" and position(tab) == "Turn 1 of 26"
-  wait(6ms)
+  wait(12ms)
   expect tab.count(css(".slip")) == 4
 }
 

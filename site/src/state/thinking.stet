@@ -1,8 +1,18 @@
 // Searches without holding up the page.
 import worker
 
-// If a worker can't be started, the search runs on the page's own thread. No page test can bring
-// that about, so both ways run the very same closure.
+// A worker's script comes over the network, and on a stalled one it neither loads nor fails.
+const worker_patience = 3s
+
+// If a worker can't be started in time, the very same closure runs on the page's own thread. Only
+// the start is timed, since a search that's slow in a worker is the last one to bring here.
 pub fn aside<R: Owned + Copy>(search: pure fn() -> R uses nothing) -> R {
-  await worker.run(search) else search()
+  has_worker = await race(
+    () => await worker.run(() => true) else false,
+    () => {
+      await sleep(worker_patience)
+      false
+    },
+  )
+  if has_worker { await worker.run(search) else search() } else { search() }
 }
