@@ -319,3 +319,29 @@ test "clicking about at random in a review or a try breaks nothing" {
   if each(true, false) { tab.click("Try this turn again") }
   tab.run_random_steps(40)
 }
+
+// The Goose gave the first game's answers, but the Gosling finished it.
+fn finish_against_gosling() -> BrowserTab {
+  tab = open_game(squandered[..24], opponent: :goose)
+  change_to(tab, "The Gosling")
+  give(tab, "Plum", "three steps west")
+  wait(1s)
+  expect status(tab) == "The goose wins, 14 to 10."
+  tab
+}
+
+test "a repeated answer is said to be one, and a fresh one has its count" {
+  tab = finish_against_gosling()
+  try_turn(tab, 9)
+  give(tab, "Plum", "three steps north")
+  wait(1s)
+  expect written_orders(tab).last() == "Gold piece, two steps east."
+  expect nameplate(tab) == "The Gosling. That answer is repeated from the earlier game."
+
+  tab.click(way_back)
+  try_turn(tab, 9)
+  give(tab, "Plum", "two steps north")
+  wait(1s)
+  expect written_orders(tab).last() == "Gold piece, two steps south."
+  expect nameplate(tab) == "The Gosling last weighed 13 orders."
+}
