@@ -1,11 +1,16 @@
 // Second tries, and the first game that's kept behind them.
+import random
 import test_tabs { BrowserTab, becomes_true, css, open_tab, wait }
 import ./pages {
   blotted_lines, change_to, date, give, go_to_turn, hopeless_order, ink, nameplate, open_game,
   open_on_phone, pacing, position, quill, saved_turns, scores, standing, status, storage_key,
   todays_scores, written_orders,
 }
+import ./rules/diary { Diary }
+import ./rules/game { Turn }
 import ./rules/helpers { blameless, diary_of, overrun, squandered }
+import ./rules/opponent { Opponent }
+import ./words
 
 with test_tabs
 
@@ -344,4 +349,59 @@ test "a repeated answer is said to be one, and a fresh one has its count" {
   wait(1s)
   expect written_orders(tab).last() == "Gold piece, two steps south."
   expect nameplate(tab) == "The Gosling last weighed 13 orders."
+}
+
+fn take_turn(tab: BrowserTab, turn: Turn) {
+  if turn is :revise(line, _) { tab.click("Revise line {line + 1}") }
+  tab.click("{words.capitalized(turn.order().piece.name)} piece")
+  tab.click(words.order_text(turn.order()))
+  if turn is :revise(_, _) { tab.click("Rewrite history") }
+}
+
+test "in any try, each tab's margin tells the truth about where an answer came from" {
+  set_time_limit(2m)
+  seed = each(0..6)
+  var rng = random.new(seed), bird = Opponent.all[seed % 3], is_repeating = true
+  first = if seed % 2 == 0 { squandered } else { pacing(20) }
+  earlier = diary_of(first).turns
+  tabs = [open_game(first, opponent: bird), open_tab("/")]
+  try_turn(tabs[0], 1 + 2 * rng.below(4))
+  wait(100ms)
+  for tab in tabs { expect nameplate(tab) == "{bird.title}. {bird.nature}" }
+
+  for _ in 0..4 {
+    turns = saved_turns(tabs[0])
+    choices = Diary { turns }.game_after(turns.size).turns()
+    is_following = is_repeating and rng.below(4) > 0
+    turn = if is_following { earlier[turns.size] } else { choices[rng.below(choices.size)] }
+    if turn != earlier[turns.size] { is_repeating = false }
+    if rng.below(5) == 0 {
+      bird = Opponent.all[(Int(bird) + 1) % 3]
+      is_repeating = false
+      change_to(tabs[rng.below(2)], bird.title)
+      wait(100ms)
+      for tab in tabs { expect nameplate(tab) == "{bird.title}. {bird.nature}" }
+    }
+
+    take_turn(tabs[rng.below(2)], turn)
+    wait(100ms)
+    expect becomes_true(30s, () => tabs.all(tab => tab.is_visible("Ask the owl")))
+    answer = saved_turns(tabs[0])[turns.size + 1]
+    if is_repeating {
+      expect answer == earlier[turns.size + 1]
+      if rng.below(3) == 0 { tabs[rng.below(2)].reload() }
+      for tab in tabs {
+        expect nameplate(tab) == "{bird.title}. That answer is repeated from the earlier game."
+      }
+    } else {
+      // Only the tab that saved the answer has its count.
+      position_then = Diary { turns: turns + [turn] }.game_after(turns.size + 1)
+      own = bird.decide(position_then, 0) else panic("there's a turn")
+      credit = "{bird.title} last weighed {words.effort_text(own.survey)}."
+      expect answer == own.turn and tabs.any(tab => nameplate(tab) == credit)
+      for tab in tabs {
+        expect [credit, "{bird.title}. {bird.nature}"].has(nameplate(tab))
+      }
+    }
+  }
 }
