@@ -45,6 +45,7 @@ A finished game offers *Go over the game*, even if it was saved before the page 
 - **With two lines or fewer left,** a turn is a slip only if the owl saw a sure win and this wasn't one. A win is sure if the turn wins at once, or if every reply ends the game in your favor. *A sure win passed up* has no figure, and is worse than any other slip.
 - **Slips are listed worst first,** and the earlier on a tie. Pressing one shows its turn, and brings the yard into view.
 - ***Try this turn again*** resumes play from just before any turn of yours. That second try is marked on the yard and in the result, and is saved, shared and gone over like any game. As long as you repeat the first game's turns, the goose repeats its answers, whichever bird gave them, and even in a game that was saved before there were seeds. Once you've changed the opponent in a try, each further try repeats the one that it was begun from instead.
+- **A repeated answer has no count.** In every tab, the margin names the present bird and says *That answer is repeated from the earlier game*, until the goose answers afresh or you change the opponent.
 - **The first game is kept,** through reloads and tries begun from other tries. *Back to the first game* drops the try and restores it. *New game* and *Play again* drop both. Starting a try or going back sets off no replay.
 
 ## The rules
@@ -97,6 +98,7 @@ Where the brief is silent:
 - Neither a turn nor a further try changes the first game. Going back restores that game, finished, unless another tab has dropped the try or replaced the game.
 - Starting a try is a reason to end a replay, and neither that nor going back leaves a revision to replay.
 - The goose has an earlier answer to repeat exactly when the try has followed the earlier game so far, and its opponent hasn't been changed. That answer is legal. [Going over a game](#going-over-a-game) says which game is repeated.
+- An answer counts as repeated exactly when it's that earlier one, and does until the goose's next. None does just after a try begins, or after a change of opponent.
 
 **Changing the opponent**
 
@@ -137,7 +139,7 @@ The compiler also checks that only `session.play`, `session.start`, `session.cha
 - That a replay runs to its end, whenever tabs are opened, reloaded or closed.
 - That a review draws the turn that it names, saves nothing, and closes when the game changes. Each turn of one game is compared with a page whose game has got no further.
 - That the owl weighs a game without holding up the page, and that its slips are shown for that game alone.
-- That the page's goose repeats its answers in a second try, and that starting one or going back ends the replay in every tab.
+- That the page's goose repeats its answers in a second try, that each tab's margin then says so and gives no count, and that starting one or going back ends the replay in every tab.
 - That no turn is counted twice when the page says how many were weighed.
 - The browser's storage, including a damaged save, full storage and two tabs.
 - Everything that's drawn, worded or clicked. Among the page tests are three whole games, in which the drawn yard is compared with a separate model that replays the words of the drawn record: after every round, in every draft and at each line of every replay. A draft's score and swing are compared with it too.

@@ -229,7 +229,9 @@ test "a try ends the replay in a tab that's behind" {
 test "going back drops whatever the goose was about to play" {
   tab = open_game(squandered, opponent: :goose)
   try_turn(tab, 7)
-  give(tab, "Plum", "two steps north")
+
+  // The goose repeats its answer to the first of these, and has to search for the second.
+  give(tab, "Plum", each("two steps north", "one step north"))
   wait(each(0ms, 905ms))
   tab.click(way_back)
   wait(5s)

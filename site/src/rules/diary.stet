@@ -134,6 +134,16 @@ pub fn Diary.add(edit self, turn: Turn, seen: Diary, follows_skip: Bool = false)
   // Nothing that's played in a second try changes the first game.
   claim @retry == before.retry
 
+  // An answer is called repeated exactly when it's the precedent, until the goose answers again.
+  claim if result and is_sound(before) {
+    @is_answer_repeated()
+      == if turn.order().side() == :goose {
+        before.precedent() == turn
+      } else {
+        before.is_answer_repeated()
+      }
+  }
+
   // The page couldn't draw a diary that breaks the rules.
   claim before.story() is none or @story() is not none
   claim not is_sound(before) or is_sound(self)
@@ -167,6 +177,7 @@ pub fn Diary.change_opponent(edit self, bird: Opponent) -> Bool {
 
   // The new bird isn't made to repeat another's answers.
   claim if result { @opponent == bird and @turns_to_repeat().is_empty() } else { self == before }
+  claim if result { not @is_answer_repeated() }
 
   // Nothing that has been played changes, in this game or in the one that it's a try at.
   claim @yard == before.yard and @seed == before.seed and @turns == before.turns
@@ -199,6 +210,7 @@ pub fn Diary.try_again(edit self, at: Size, seen: Diary) -> Bool {
   claim @yard == before.yard and @opponent == before.opponent and @seed == before.seed
   claim if result { @turns == before.turns[..at] and @retry?.start == at } else { self == before }
   claim if result { @line_to_replay() is none and @interrupts(before) }
+  claim if result { not @is_answer_repeated() }
 
   // The seed can't repeat a try that had several birds, so its answers are kept.
   claim if result {
@@ -257,6 +269,13 @@ pub fn Diary.precedent(self) -> Turn? {
   next = try to_repeat.get(@turns.size)
   proof was_played(@yard, to_repeat, @turns.size + 1)
   if to_repeat[..@turns.size] == @turns { next } else { none }
+}
+
+// Whether the goose's latest answer was that precedent. One from before a try began wasn't.
+pub fn Diary.is_answer_repeated(self) -> Bool {
+  at = @turns.find_last_where(turn => turn.order().side() == :goose) else return false
+  asked = Diary { ..self, turns: @turns[..at] }
+  @retry is some(retry) and retry.start <= at and asked.precedent() == @turns[at]
 }
 
 // The line that the latest turn rewrote, unless that turn is from before a second try began.

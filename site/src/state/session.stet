@@ -42,7 +42,10 @@ pub live can_change_opponent = not @saved.value.is_finished()
 // The turn that a second try began from, numbered from 1.
 pub live retried_turn: Int? = @saved.value.retry.map(retry => retry.start + 1)
 
-// What the goose searched through for its latest turn.
+// This goes by the turns on show, but a change of opponent ends it at once.
+pub live is_answer_repeated = Diary { ..@saved.value, turns: @turns }.is_answer_repeated()
+
+// What the goose searched through for its latest turn, if it chose that afresh.
 pub var goose_survey: Survey? = none
 
 // While a revision is being played out on the yard, this is how many lines have been replayed.
@@ -168,11 +171,14 @@ task goose_plays {
   restart on @saved.value
 
   await sleep(goose_pause)
+
+  // A search might not give that answer again, since another bird may have given it, and a game
+  // may be older than seeds are.
+  if @saved.value.precedent() is some(earlier) { return play(earlier) }
+
   (position, bird, seed) = (@game, @opponent, @saved.value.seed)
   decision = await thinking.aside(() => bird.decide(position, seed))
   made = decision else return
   @goose_survey = made.survey
-
-  // The seed would give the same answer as before, but a game may be older than seeds are.
-  play(@saved.value.precedent() else made.turn)
+  play(made.turn)
 }

@@ -6,7 +6,9 @@ pub view Nameplate(on.change_opponent) {
   <div class="nameplate">
     <p class="effort">
       <b>{session.opponent.title}</b>
-      if session.goose_survey is some(survey) {
+      if session.is_answer_repeated {
+        ". That answer is repeated from the earlier game."
+      } else if session.goose_survey is some(survey) {
         " last weighed {words.effort_text(survey)}."
       } else {
         ". {session.opponent.nature}"
