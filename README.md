@@ -31,6 +31,7 @@ The game is saved in the browser after each turn, and is the same in every tab. 
 - **It shows the three birds,** with the present one chosen. *Change* confirms. *Not now*, Escape or confirming the present bird changes nothing. Play goes on behind it, and it closes if the game ends.
 - **A change is free,** and may be made any number of times. It changes who chooses the goose's coming turns, and nothing that has been played. In every tab, a draft stays open, and no replay is ended or set off.
 - **The new bird takes the goose's next turn,** even if the last one had begun to think about it. The margin names and describes it at once, and doesn't credit it with what the last one weighed.
+- **A change holds, and an answer stands,** even if the goose answers in another tab at that very instant. That answer may then be the last bird's, and if it ends the game, the new bird counts as the one that finished it. [Where the proofs stop](#where-the-proofs-stop) has what's left.
 - **The change is saved,** and shows in every tab. *Play again* and *Try this turn again* use the bird that finished the game, and *New game* opens with the present one chosen.
 - **A change in a second try is for that try.** The goose stops repeating earlier answers for the rest of it, and *Back to the first game* restores that game's own bird.
 
@@ -102,7 +103,8 @@ Where the brief is silent:
 
 **Changing the opponent**
 
-- The save takes the chosen bird exactly when that's another bird and the game isn't finished. Otherwise nothing changes.
+- A change is made exactly when the chosen bird is another one and the game isn't finished. It affects no game with another yard or seed, and no try from another turn.
+- It gives the game that bird, whatever turns have been saved meanwhile, and those turns stand. That the page saves changes apart from turns is only tested.
 - A change leaves the yard, the seed and every turn as they were, and so the record, ink, quill and loan too. The game can still be saved and read back.
 - A change doesn't count as a turn, and is never a reason to end a replay.
 - In a second try, it leaves the first game and that game's bird alone, and leaves the new bird no earlier answers to repeat.
@@ -125,7 +127,11 @@ The compiler also checks that only `session.play`, `session.start`, `session.cha
 ### Where the proofs stop
 
 - They end at the functions in rules/. That state/ and views/ call the right one with the right values is only tested. So it's proved when a replay should end, for example, but only tested that each tab then ends it.
-- They're about one save at a time, and a browser has no lock on its storage. If two tabs save within a few milliseconds, a turn of yours, a change of opponent or a press of *Back to the first game* may be lost, with no warning. Every tab plays for the goose, so its turn isn't lost, but a change of opponent in that instant may replace it with the new bird's.
+- A browser has no lock on its storage. If two tabs save within a few milliseconds, a turn of yours, a new game, a second try or a press of *Back to the first game* may be lost, with no warning. Every tab plays for the goose, so its turn isn't lost.
+- A change of opponent is saved under a key of its own, so it and a turn can't overwrite each other. This is what's left:
+  - A change can be lost if, within a few milliseconds, another tab makes a change too, starts a game or a try, or goes back to the first game.
+  - An answer can be replaced by another bird's only if one tab takes longer than the goose's pause, 0.9 seconds, to hear of another's save, as it might if it's frozen just as it answers. The change still holds then, and the tabs end up agreeing.
+  - A tab that still runs a release from before that key doesn't see a change until the next turn is saved, and so may answer as the last bird. Reloading it ends that.
 - The claims take the tables and constants as given: the compass, the homes, the obstacles, the 20 lines, six revisions and three-turn loan, how far each bird looks, and its bonus for revising. They also share one-line helpers with the code, such as `Board.place` and `Order.side`. Those are only tested.
 - The proofs about the search and about saved text rely on Stet's libraries, parts of which are assumed and not proved.
 - A caller that passes an illegal turn to `Game.after`, or a line that isn't in the record, is stopped by a check at run time.

@@ -3,8 +3,9 @@ import json
 import random
 import test_tabs { BrowserTab, becomes_true, css, open_tab, role, wait }
 import ./pages {
-  change_to, date, give, go_to_turn, hopeless_order, ink, nameplate, open_game, open_on_phone,
-  pacing, place_of, rout, saved_turns, scores, standing, status, storage_key, written_orders,
+  change_key, change_to, date, give, go_to_turn, hopeless_order, ink, nameplate, open_game,
+  open_on_phone, pacing, place_of, rout, saved_turns, scores, standing, status, storage_key,
+  written_orders,
 }
 import ./rules/diary { Diary }
 import ./rules/helpers { diary_of, squandered }
@@ -60,7 +61,7 @@ test "leaving the dialog or confirming the present bird changes nothing" {
   tab.click("Change opponent")
   expect tab.is_checked("The Goose")
   tab.click("Change")
-  expect tab.stored(:local, storage_key) == save
+  expect tab.stored(:local, storage_key) == save and tab.stored(:local, change_key) is none
   give(tab, "Blue", "two steps north")
   wait(1s)
   expect written_orders(tab)[6..] == ["White piece, two steps south."]
@@ -218,7 +219,11 @@ test "a tab that hasn't heard of a change doesn't play the last bird's answer" {
   tab = open_level_game()
   give(tab, "Blue", "two steps north")
   changed = Diary { opponent: :gosling, turns: saved_turns(tab) }
-  tab.store(:local, storage_key, json.encode(changed), is_heard: false)
+  (key, text) = each(
+    (change_key, json.encode(Diary {}.change_to(:gosling))),
+    (storage_key, json.encode(changed)),
+  )
+  tab.store(:local, key, text, is_heard: false)
   wait(1s)
   expect nameplate(tab) == gosling
   wait(1s)
@@ -256,4 +261,24 @@ test "whenever tabs change the bird, each answer is the present bird's, and the 
     expect becomes_true(20s, () => tabs.all(tab => tab.is_visible("Ask the owl")))
     expect saved_turns(mover) == turns + [answer.turn] and standing(tabs[0]) == standing(tabs[1])
   }
+}
+
+test "a change holds, and play goes on, when nothing can be saved" {
+  tab = open_level_game()
+  tab.set_storage_full(true)
+  change_to(tab, "The Gosling")
+  give(tab, "Blue", "two steps north")
+  wait(1s)
+  expect written_orders(tab)[6..] == ["Gold piece, three steps west."]
+  change_to(tab, "The Goose")
+  expect nameplate(tab) == goose and written_orders(tab).size == 7
+}
+
+test "a damaged change is ignored, and the game is kept" {
+  tab = open_level_game()
+  tab.store(:local, change_key, each("honk", `{"bird":"swan"}`))
+  tab.reload()
+  expect nameplate(tab) == goose and written_orders(tab).size == 5
+  change_to(tab, "The Gosling")
+  expect nameplate(tab) == gosling
 }

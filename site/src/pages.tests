@@ -8,6 +8,7 @@ import ./rules/opponent { Opponent }
 import ./rules/yard { Yard }
 
 pub const storage_key = "goose-history"
+pub const change_key = "goose-history-change"
 
 // A page that's already open takes this for another tab's save.
 pub fn save_game(

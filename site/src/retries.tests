@@ -407,3 +407,18 @@ test "in any try, each tab's margin tells the truth about where an answer came f
     }
   }
 }
+
+test "a change in one try isn't made again in the next from the same turn" {
+  tabs = [open_game(squandered, opponent: :goose), open_tab("/")]
+  try_turn(tabs[0], 9)
+  change_to(tabs[0], "The Gosling")
+  tabs[0].click(way_back)
+  wait(100ms)
+  try_turn(tabs[each(0, 1)], 9)
+  wait(100ms)
+  give(tabs[0], "Plum", "three steps north")
+  wait(1s)
+  for tab in tabs {
+    expect nameplate(tab) == "The Goose. That answer is repeated from the earlier game."
+  }
+}

@@ -26,6 +26,10 @@ pub data Retry is Json { start: Size, first_turns: List<Turn>, handover: Handove
 // longer shares the first game's bird, and the goose no longer repeats that game's answers.
 pub data Handover is Json { first_opponent: Opponent, turns_to_repeat: List<Turn> }
 
+// A change of opponent, and the game and the try that it's for. It's saved apart from the diary, so
+// that it can't overwrite a turn that another tab is saving, or be overwritten by one.
+pub data Change is Json { yard: Yard, seed: Int, start: Size?, bird: Opponent }
+
 pub data Story { game: Game, revisions: List<Revision> }
 
 // What a list of turns means: begin a fresh game, and take each in order.
@@ -132,7 +136,7 @@ pub fn Diary.add(edit self, turn: Turn, seen: Diary, follows_skip: Bool = false)
   claim @follows_skip == if result { follows_skip } else { before.follows_skip }
 
   // Nothing that's played in a second try changes the first game.
-  claim @retry == before.retry
+  claim @retry == before.retry and @is_same_game(before)
 
   // An answer is called repeated exactly when it's the precedent, until the goose answers again.
   claim if result and is_sound(before) {
@@ -168,32 +172,52 @@ pub fn Diary.first_game(self) -> Diary {
 
 pub fn Diary.is_finished(self) -> Bool { @story() is some(story) and story.game.is_over() }
 
-// Gives the goose's coming turns to another bird. Returns false if that bird has them already, or
-// if the game is finished.
-pub fn Diary.change_opponent(edit self, bird: Opponent) -> Bool {
-  spec before = old self
-  spec was_over = played(before.yard, before.turns) is some(game) and game.is_over()
-  claim result == (bird != before.opponent and not was_over)
+// The change that gives the goose's coming turns to another bird. It's none if that bird has them
+// already, or if the game is finished.
+pub fn Diary.change_to(self, bird: Opponent) -> Change? {
+  spec is_over = played(@yard, @turns) is some(game) and game.is_over()
+  claim (result is not none) == (bird != @opponent and not is_over)
+  claim result is none or @heeding(result).opponent == bird
 
+  // It holds whatever another tab saves of this game meanwhile, and that tab's turns stand.
+  claim every other: Diary {
+    if result is not none and @is_same_game(other) {
+      other.heeding(result).opponent == bird and other.heeding(result).turns == other.turns
+    }
+  }
+
+  if bird == @opponent or @is_finished() { return none }
+  Change { yard: @yard, seed: @seed, start: @retry?.start, bird }
+}
+
+// The diary with the latest change of opponent made, if that was for this game and this try at it.
+pub fn Diary.heeding(self, latest: Change?) -> Diary {
   // The new bird isn't made to repeat another's answers.
-  claim if result { @opponent == bird and @turns_to_repeat().is_empty() } else { self == before }
-  claim if result { not @is_answer_repeated() }
+  claim if latest is some(change)
+      and change.yard == @yard
+      and change.seed == @seed
+      and change.start == @retry?.start {
+    result.opponent == change.bird
+      and result.turns_to_repeat().is_empty()
+      and not result.is_answer_repeated()
+  } else {
+    result == self
+  }
 
   // Nothing that has been played changes, in this game or in the one that it's a try at.
-  claim @yard == before.yard and @seed == before.seed and @turns == before.turns
-  claim @follows_skip == before.follows_skip and @retry?.start == before.retry?.start
-  claim @retry is none or @first_game() == before.first_game()
-  claim not is_sound(before) or is_sound(self)
+  claim result.yard == @yard and result.seed == @seed and result.turns == @turns
+  claim result.follows_skip == @follows_skip and result.retry?.start == @retry?.start
+  claim @retry is none or result.first_game() == @first_game()
+  claim not is_sound(self) or is_sound(result)
 
   // No tab takes the change for a turn, or cuts a replay short for it.
-  claim @is_at_same_turn(before)
-  claim every earlier: Diary { @interrupts(earlier) == before.interrupts(earlier) }
+  claim result.is_at_same_turn(self)
+  claim every earlier: Diary { result.interrupts(earlier) == @interrupts(earlier) }
 
-  if bird == @opponent or @is_finished() { return false }
+  change = latest else return self
+  if (change.yard, change.seed, change.start) != (@yard, @seed, @retry?.start) { return self }
   handover = Handover { first_opponent: @first_game().opponent, turns_to_repeat: [] }
-  if edit @retry is some(retry) { retry.handover = handover }
-  @opponent = bird
-  true
+  Diary { ..self, opponent: change.bird, retry: @retry.map(retry => Retry { ..retry, handover }) }
 }
 
 // Begins a second try from just before one of the scribe's turns in `seen`, which is finished.

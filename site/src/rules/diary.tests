@@ -104,9 +104,9 @@ test "going back interrupts a replay, even if the first game has just one more t
   expect first.interrupts(Diary { ..retried(first, 25), turns: first.turns[..25] })
 }
 
-fn changed(take diary: Diary, bird: Opponent) -> Diary {
-  expect diary.change_opponent(bird)
-  read(json.encode(diary)) else panic("a change reads back")
+fn changed(diary: Diary, bird: Opponent) -> Diary {
+  change = diary.change_to(bird) else panic("the change is allowed")
+  read(json.encode(diary.heeding(change))) else panic("a change reads back")
 }
 
 fn continued(take diary: Diary, turns: [Str]) -> Diary {
@@ -130,8 +130,20 @@ test "choosing the present bird changes nothing, and nor does any in a finished 
     (retried(diary_of(squandered), 7), Opponent.goose),
     (diary_of(squandered), Opponent.gosling),
   )
-  var diary = copy before
-  expect not diary.change_opponent(bird) and diary == before
+  expect before.change_to(bird) is none
+}
+
+test "a change is for one game, and one try at it" {
+  first = diary_of(squandered)
+  change = retried(first, 7).change_to(:gosling)
+  expect retried(first, 7).heeding(change).opponent == :gosling
+  other = each(
+    first,
+    retried(first, 9),
+    Diary { ..retried(first, 7), seed: 1 },
+    Diary { ..retried(first, 7), yard: :orchard },
+  )
+  expect other.heeding(change) == other
 }
 
 test "the first game keeps its bird, through changes and further tries" {

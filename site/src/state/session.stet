@@ -1,6 +1,6 @@
 // The game in progress, which is saved after every turn, and the goose who plays it.
 import storage
-import ../rules/diary { Diary }
+import ../rules/diary { Change, Diary }
 import ../rules/game { Turn }
 import ../rules/opponent { Opponent }
 import ../rules/search { Survey }
@@ -14,20 +14,24 @@ const line_pause = 550ms
 live saved =
   storage.slot("goose-history", Diary {}, from_text: diary.read, on.outside_change: catch_up())
 
+// The goose's answer can come at any instant, so it and a change never write to the same slot.
+live latest_change = storage.slot<Change?>("goose-history-change", none)
+
+live current = @saved.value.heeding(@latest_change.value)
+
 // A replay stays with the diary that it began with, even if the goose answers in another tab.
 var replaying: Diary? = none
 var last_skipped: Diary? = none
 
 // This tab has already shown this diary's latest turn, so it mustn't replay that for a new bird.
-var caught_up_to: Diary? = @saved.value
+var caught_up_to: Diary? = @current
 
 // A finished game that's being gone over in this tab, and how many of its turns are on show.
 pub data Review { diary: Diary, count: Size }
 pub var review: Review? = none
 
 // The rest of the page only sees this diary, so a review can't give away a later revision.
-live shown: Diary =
-  @review.map(open => open.diary.up_to(open.count)) else @replaying else @saved.value
+live shown: Diary = @review.map(open => open.diary.up_to(open.count)) else @replaying else @current
 
 live story = @shown.story() else panic("only games by the rules are read or saved")
 
@@ -36,14 +40,14 @@ pub live revisions = @story.revisions
 pub live turns = @shown.turns
 
 // These are about the turns to come, so they don't wait for a replay to end.
-pub live opponent = @saved.value.opponent
-pub live can_change_opponent = not @saved.value.is_finished()
+pub live opponent = @current.opponent
+pub live can_change_opponent = not @current.is_finished()
 
 // The turn that a second try began from, numbered from 1.
-pub live retried_turn: Int? = @saved.value.retry.map(retry => retry.start + 1)
+pub live retried_turn: Int? = @current.retry.map(retry => retry.start + 1)
 
 // This goes by the turns on show, but a change of opponent ends it at once.
-pub live is_answer_repeated = Diary { ..@saved.value, turns: @turns }.is_answer_repeated()
+pub live is_answer_repeated = Diary { ..@current, turns: @turns }.is_answer_repeated()
 
 // What the goose searched through for its latest turn, if it chose that afresh.
 pub var goose_survey: Survey? = none
@@ -55,21 +59,42 @@ live is_waiting_for_turn = @replayed is none and @review is none and not @game.i
 pub live is_scribes_turn = @is_waiting_for_turn and @game.mover == :scribe
 pub live is_gooses_turn = @is_waiting_for_turn and @game.mover == :goose
 
+// Edits the newest diary, with the newest change of opponent made. If the step is refused, nothing
+// is saved, since that might undo another tab's turn.
+fn save(step: pure fn(edit Diary) -> Bool) -> Bool {
+  @latest_change.read_again()
+  change = @latest_change.value
+  @saved.change(it => {
+    var next = it.heeding(change)
+    if not step(edit next) { return false }
+    it = next
+    true
+  })
+}
+
 pub fn play(turn: Turn) {
   seen = @shown
   follows_skip = @last_skipped is some(skipped) and skipped.is_at_same_turn(seen)
-  was_added = @saved.change(it => it.add(turn, seen, follows_skip: follows_skip))
+  was_added = save(it => it.add(turn, seen, follows_skip: follows_skip))
   if was_added { replay_any_revision() }
 }
 
 pub fn start(yard: Yard, opponent: Opponent) {
   forget_last_turn()
   @saved.set(Diary { yard, opponent, seed: Random.below(1_000_000) })
+  drop_change()
 }
 
 pub fn play_again() { start(@game.history.yard, @opponent) }
 
-pub fn change_opponent(bird: Opponent) { _ = @saved.change(it => it.change_opponent(bird)) }
+pub fn change_opponent(bird: Opponent) {
+  @saved.read_again()
+  @latest_change.read_again()
+  if @current.change_to(bird) is some(change) { @latest_change.set(change) }
+}
+
+// A change ends with its game or try, since a later one may have the same yard, seed and start.
+fn drop_change() { @latest_change.change(it => it = none) }
 
 // Whichever tab changed the bird, the new one hasn't weighed anything yet.
 task forget_survey {
@@ -79,7 +104,7 @@ task forget_survey {
 }
 
 pub fn go_over() {
-  if @game.is_over() { @review = Review { diary: @saved.value, count: 0 } }
+  if @game.is_over() { @review = Review { diary: @current, count: 0 } }
 }
 
 // There's nothing to show beyond either end of the game, so the review then stays where it is.
@@ -97,12 +122,16 @@ pub fn close_review() { @review = none }
 pub fn try_again() {
   open = @review else return
   (at, seen) = (open.count - 1, open.diary)
-  if @saved.change(it => it.try_again(at, seen)) { forget_last_turn() }
+  if not save(it => it.try_again(at, seen)) { return }
+  drop_change()
+  forget_last_turn()
 }
 
 pub fn go_back() {
-  seen = @saved.value
-  if @saved.change(it => it.go_back(seen)) { forget_last_turn() }
+  seen = @current
+  if not save(it => it.go_back(seen)) { return }
+  drop_change()
+  forget_last_turn()
 }
 
 fn forget_last_turn() {
@@ -119,8 +148,8 @@ fn forget_last_turn() {
 // Another tab has saved. Its revision is replayed here too, so that this tab doesn't answer for the
 // goose while that one is still showing it.
 fn catch_up() {
-  if @replaying is some(earlier) and not @saved.value.interrupts(earlier) { return }
-  if @caught_up_to is some(earlier) and @saved.value.is_at_same_turn(earlier) { return }
+  if @replaying is some(earlier) and not @current.interrupts(earlier) { return }
+  if @caught_up_to is some(earlier) and @current.is_at_same_turn(earlier) { return }
   forget_last_turn()
   replay_any_revision()
 }
@@ -131,14 +160,14 @@ task join_replay {
 }
 
 fn replay_any_revision() {
-  @caught_up_to = @saved.value
-  if @saved.value.line_to_replay() is some(line) { replay_from(line) }
+  @caught_up_to = @current
+  if @current.line_to_replay() is some(line) { replay_from(line) }
 }
 
 action replay_from(line: Size) {
   restart if running
 
-  @replaying = @saved.value
+  @replaying = @current
   @replayed = line
   await sleep(rewind_pause)
   for count in line + 1..=@game.history.size() {
@@ -155,7 +184,7 @@ pub fn skip_replay() {
 }
 
 fn finish_replay() {
-  was_answered = @turns != @saved.value.turns
+  was_answered = @turns != @current.turns
   stop_replay()
   if was_answered { catch_up() }
 }
@@ -168,15 +197,15 @@ fn stop_replay() {
 
 task goose_plays {
   run while @is_gooses_turn
-  restart on @saved.value
+  restart on @current
 
   await sleep(goose_pause)
 
   // A search might not give that answer again, since another bird may have given it, and a game
   // may be older than seeds are.
-  if @saved.value.precedent() is some(earlier) { return play(earlier) }
+  if @current.precedent() is some(earlier) { return play(earlier) }
 
-  (position, bird, seed) = (@game, @opponent, @saved.value.seed)
+  (position, bird, seed) = (@game, @opponent, @current.seed)
   decision = await thinking.aside(() => bird.decide(position, seed))
   made = decision else return
   @goose_survey = made.survey
