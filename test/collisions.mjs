@@ -55,7 +55,36 @@ async function changeAfter(delay) {
   await expectChangeAndOneAnswer([player, changer])
 }
 
-await runTests(Object.fromEntries([800, 840, 870, 890, 910, 930, 960, 1000].map(delay => [
-  `the change holds and the answer stands, with a press after ${delay} ms`,
-  () => changeAfter(delay),
-])))
+// The first tab gets no worker, and its search holds it up for 4 s, as it might on a slow phone.
+// Meanwhile another is opened, changes the bird and answers.
+async function changeDuringSearch() {
+  const player = await openGame(firstTurns(6))
+  await player.run(watchLine7)
+  player.site.holds = () => true
+  const searching = player.run(() => new Promise(resolve => {
+    const later = setTimeout
+    window.setTimeout = (work, delay) => delay < 2000 ? later(work, delay) : later(() => {
+      resolve()
+      later(() => {
+        for (const end = Date.now() + 4000; Date.now() < end; );
+        work()
+      })
+    }, delay)
+  }))
+
+  await player.click("Blue piece", "Blue piece, two steps north")
+  await searching
+  player.site.release()
+  const changer = await player.another()
+  await changer.run(watchLine7)
+  await changer.click("Change opponent", "The Gosling", "Change")
+  await expectChangeAndOneAnswer([player, changer])
+}
+
+await runTests({
+  "the change holds and the answer stands, while a tab is busy searching": changeDuringSearch,
+  ...Object.fromEntries([800, 840, 870, 890, 910, 930, 960, 1000].map(delay => [
+    `the change holds and the answer stands, with a press after ${delay} ms`,
+    () => changeAfter(delay),
+  ])),
+})
