@@ -130,7 +130,7 @@ The compiler also checks that only `session.play`, `session.start`, `session.cha
 - A browser has no lock on its storage. If two tabs save within a few milliseconds, a turn of yours, a new game, a second try or a press of *Back to the first game* may be lost, with no warning. Every tab plays for the goose, so its turn isn't lost.
 - A change of opponent is saved under a key of its own, so it and a turn can't overwrite each other. This is what's left:
   - A change can be lost if, within a few milliseconds, another tab makes a change too, starts a game or a try, or goes back to the first game.
-  - An answer can be replaced by another bird's only if one tab takes longer than the goose's pause, 0.9 seconds, to hear of another's save, as it might if it's frozen just as it answers. The change still holds then, and the tabs end up agreeing.
+  - An answer that has been shown can be replaced by another bird's, and any later turns lost, if a tab saves without having heard of another's save for longer than the goose's pause, 0.9 seconds. That takes a tab that's frozen or held up just as it answers. The change still holds then, and the tabs end up agreeing.
   - A tab that still runs a release from before that key doesn't see a change until the next turn is saved, and so may answer as the last bird. Reloading it ends that.
 - The claims take the tables and constants as given: the compass, the homes, the obstacles, the 20 lines, six revisions and three-turn loan, how far each bird looks, and its bonus for revising. They also share one-line helpers with the code, such as `Board.place` and `Order.side`. Those are only tested.
 - The proofs about the search and about saved text rely on Stet's libraries, parts of which are assumed and not proved.
@@ -140,6 +140,9 @@ The compiler also checks that only `session.play`, `session.start`, `session.cha
 
 - That the page plays the bird that was chosen, and never plays a turn that was thought out for another game. That *Ask the owl* looks two turns ahead, and favors the better of its suggestions.
 - That a new bird takes the very next turn, with the same answer in every tab, and isn't credited with the last one's search. That a change keeps drafts open, and ends or sets off no replay in any tab.
+- That a change holds and an answer stands when two tabs' saves collide.
+- That the goose and the owl give their usual answers on a stalled network, at most five seconds late, and that with a working one the page's own thread doesn't search.
+- That words are whole and uncovered, on twelve screens at twenty widths and three sizes of text, in the font that the test's browser has. That choices and drawings show with forced colors, as Chromium emulates them.
 - That no turn is taken while a different order is on show, and that the page offers just the turns that the rules allow, including all 36 hopeless orders.
 - When the page scrolls, and what's then in view.
 - That a replay runs to its end, whenever tabs are opened, reloaded or closed.
@@ -158,5 +161,7 @@ The compiler also checks that only `session.play`, `session.start`, `session.cha
 | state/ | The saved game, the turn of it that's on show, the goose's turn, and what the scribe is in the middle of |
 | views/ | The drawings and panels, each with its own styles |
 | words.stet, remarks.stet | The wording of the record, and the goose's opinions |
+
+A page test can't set the size of text, force colors, stall a worker or give each tab a thread of its own. So the scripts in test/ do those on the built site, in Chromium, and `stet test --scripts` runs them.
 
 The page uses Stet's look, icons, dialogs, tabs and shortcuts. It leaves three parts that might seem to fit. Neither the record nor the owl's slips are an extra/data_table, since each is a list whose order is fixed, and a slip is one button. The histories aren't an extra/diff_view, since their text differs by one line and it's the boards that matter. There's no extra/undo, since the quill is meant to be the only way back during a game, and a review or a second try only needs the saved turns.
