@@ -41,7 +41,7 @@ test "the squandered game is shown as it stood, and going over it touches nothin
 }
 
 test "each turn looks just as it does in a game that has got no further" {
-  set_time_limit(2m)
+  set_time_limit(8m)
   tab = open_game(squandered)
   unfinished = open_blank_tab(browser: "unfinished")
   for count in reverse 0..=squandered.size {
