@@ -31,7 +31,7 @@ The game is saved in the browser after each turn, and is the same in every tab. 
 - **It shows the three birds,** with the present one chosen. *Change* confirms. *Not now*, Escape or confirming the present bird changes nothing. Play goes on behind it, and it closes if the game ends.
 - **A change is free,** and may be made any number of times. It changes who chooses the goose's coming turns, and nothing that has been played. In every tab, a draft stays open, and no replay is ended or set off.
 - **The new bird takes the goose's next turn,** even if the last one had begun to think about it. The margin names and describes it at once, and doesn't credit it with what the last one weighed.
-- **A change holds, and an answer stands,** even if the goose answers in another tab at that very instant. That answer may then be the last bird's, and if it ends the game, the new bird counts as the one that finished it. [Where the proofs stop](#where-the-proofs-stop) has what's left.
+- **A change holds, and an answer stands,** even if the goose answers in another tab at that very instant. That answer may then be the last bird's, and if it ends the game, the new bird counts as the one that finished it. So a change that collides with the game's last line holds. A tab that's behind may show the last bird's answer after a change of opponent. [Where the proofs stop](#where-the-proofs-stop) has what's left.
 - **The change is saved,** and shows in every tab. *Play again* and *Try this turn again* use the bird that finished the game, and *New game* opens with the present one chosen.
 - **A change in a second try is for that try.** The goose stops repeating earlier answers for the rest of it, and *Back to the first game* restores that game's own bird.
 
@@ -46,6 +46,7 @@ A finished game offers *Go over the game*, even if it was saved before the page 
 - **With two lines or fewer left,** a turn is a slip only if the owl saw a sure win and this wasn't one. A win is sure if the turn wins at once, or if every reply ends the game in your favor. *A sure win passed up* has no figure, and is worse than any other slip.
 - **Slips are listed worst first,** and the earlier on a tie. Pressing one shows its turn, and brings the yard into view.
 - ***Try this turn again*** resumes play from just before any turn of yours. That second try is marked on the yard and in the result, and is saved, shared and gone over like any game. As long as you repeat the first game's turns, the goose repeats its answers, whichever bird gave them, and even in a game that was saved before there were seeds. Once you've changed the opponent in a try, each further try repeats the one that it was begun from instead.
+- **Only the tab that saved a fresh answer shows its count,** and only until it's reloaded.
 - **A repeated answer has no count.** In every tab, the margin names the present bird and says *That answer is repeated from the earlier game*, until the goose answers afresh or you change the opponent.
 - **The first game is kept,** through reloads and tries begun from other tries. *Back to the first game* drops the try and restores it. *New game* and *Play again* drop both. Starting a try or going back sets off no replay.
 
