@@ -1,10 +1,10 @@
 import test_tabs { css, open_tab, wait }
 import ./pages {
-  ambush, before_ambush, blotted_lines, go_to_turn, holdings, open_game, pacing, place_of, quill,
-  rout, save_game, scores, status, storage_key, written_orders,
+  blotted_lines, go_to_turn, holdings, open_game, place_of, quill, save_game, scores, status,
+  storage_key, written_orders,
 }
-import ./rules/helpers { squandered }
 import ./rules/opponent { Opponent }
+import ./rules/samples { ambush, before_ambush, pacing, rout, squandered }
 
 with test_tabs
 

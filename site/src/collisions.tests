@@ -2,7 +2,7 @@
 import test_tabs { BrowserTab, open_blank_tab, wait }
 import ./pages { change_to, give, go_to_turn, nameplate, save_game, saved_turns, standing }
 import ./rules/game { Turn }
-import ./rules/helpers { squandered }
+import ./rules/samples { squandered }
 
 with test_tabs
 

@@ -1,5 +1,6 @@
 import test_tabs { css, wait }
-import ./pages { ambush, hopeless_order, open_game, pacing, rout, scores, written_orders }
+import ./pages { hopeless_order, open_game, scores, written_orders }
+import ./rules/samples { ambush, pacing, rout }
 
 with test_tabs
 

@@ -1,5 +1,6 @@
 import test_tabs { BrowserTab, css, wait }
-import ./pages { ambush, holdings, open_game, save_game }
+import ./pages { holdings, open_game, save_game }
+import ./rules/samples { ambush }
 
 with test_tabs
 

@@ -1,9 +1,10 @@
 // A scribe with no possible order chooses which one to write.
 import test_tabs { BrowserTab, css, role, wait }
 import ./pages {
-  ambush, blotted_lines, hopeless_order, open_game, open_on_phone, quill, rout, save_game, scores,
-  status, written_orders,
+  blotted_lines, hopeless_order, open_game, open_on_phone, quill, save_game, scores, status,
+  written_orders,
 }
+import ./rules/samples { ambush, rout }
 
 with test_tabs
 

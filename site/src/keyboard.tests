@@ -1,5 +1,6 @@
 import test_tabs { BrowserTab, open_tab, wait }
-import ./pages { ambush, open_game, pacing, status, written_orders }
+import ./pages { open_game, status, written_orders }
+import ./rules/samples { ambush, pacing }
 
 with test_tabs
 

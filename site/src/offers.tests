@@ -1,8 +1,9 @@
 // The scribe can take on the page every turn that the rules allow, and no other.
 import test_tabs { BrowserTab, css, role, wait }
-import ./pages { ambush, hopeless_order, open_game, pacing, rout, save_game, saved_turns }
+import ./pages { hopeless_order, open_game, save_game, saved_turns }
 import ./rules/helpers { game_after }
 import ./rules/order { all_orders }
+import ./rules/samples { ambush, pacing, rout }
 import ./words
 
 with test_tabs

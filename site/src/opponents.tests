@@ -4,12 +4,12 @@ import random
 import test_tabs { BrowserTab, becomes_true, css, open_tab, role, wait }
 import ./pages {
   change_key, change_to, date, give, go_to_turn, hopeless_order, ink, nameplate, open_game,
-  open_on_phone, pacing, place_of, rout, saved_turns, scores, standing, status, storage_key,
-  written_orders,
+  open_on_phone, place_of, saved_turns, scores, standing, status, storage_key, written_orders,
 }
 import ./rules/diary { Diary }
-import ./rules/helpers { diary_of, squandered }
+import ./rules/helpers { diary_of }
 import ./rules/opponent { Opponent }
+import ./rules/samples { pacing, rout, squandered }
 
 with test_tabs
 

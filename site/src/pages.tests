@@ -86,30 +86,6 @@ pub fn status(tab: BrowserTab) -> Text { tab.texts(css(".prompt p")).join("") }
 pub fn date(tab: BrowserTab) -> Text { tab.texts(css(".date")).join("") }
 pub fn hopeless_order(tab: BrowserTab) -> Text? { tab.texts(css(".hopeless output")).first() }
 pub fn quill(tab: BrowserTab) -> Text { tab.texts(css(".inkstand p")).join("") }
-
-// Turns in which gray and white pace up and down, so that each side holds four squares.
-pub fn pacing(line_count: Int) -> List<Str> {
-  round = ["gray 1 north", "white 1 south", "gray 1 south", "white 1 north"]
-  List.filled_by(line_count, line => round[line % 4])
-}
-
-// The goose has rewritten line 2, so that line 4 captures blue and line 5 is blotted. The scribe
-// has the quill, and holds 5 squares to the goose's 7.
-pub const ambush: List<Str> = [
-  "blue 2 north", "gold 1 south", "gray 1 north", "gold 3 south", "blue 3 north", "2: gold 1 west",
-]
-
-// The goose has nothing to capture now, but would have had if line 2 had gone west.
-pub const before_ambush: List<Str> = [
-  "blue 2 north", "gold 1 south", "plum 1 east", "gold 3 south", "blue 3 north",
-]
-
-// The scribe has lost every piece, but has the quill for two more turns.
-pub const rout: List<Str> = [
-  "gray 1 east", "gold 3 south", "blue 1 east", "gold 2 south", "plum 1 east", "gold 2 west",
-  "plum 3 north", "white 2 south",
-]
-
 pub fn ink(tab: BrowserTab) -> Text { tab.name_of(css(".drops")) }
 pub fn position(tab: BrowserTab) -> Text { tab.texts(css(".stepper b")).join("") }
 

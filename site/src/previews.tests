@@ -1,8 +1,9 @@
 // A turn can't be taken back, so it has to be the one that the page was showing.
 import random
 import test_tabs { BrowserTab, css, open_tab, wait }
-import ./pages { ambush, hopeless_order, open_game, rout, saved_turns, status, written_orders }
+import ./pages { hopeless_order, open_game, saved_turns, status, written_orders }
 import ./rules/order { Piece }
+import ./rules/samples { ambush, rout }
 import ./rules/yard { Direction }
 import ./words
 

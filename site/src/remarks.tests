@@ -1,5 +1,5 @@
-import ./pages { ambush, pacing }
 import ./rules/helpers { game_after, turn }
+import ./rules/samples { ambush, pacing }
 
 fn mood_after(turns: [Str]) -> Mood {
   mood(game_after(:rickyard, turns), turns.map(words => turn(words)))

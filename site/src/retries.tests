@@ -3,13 +3,14 @@ import random
 import test_tabs { BrowserTab, becomes_true, css, open_tab, wait }
 import ./pages {
   blotted_lines, change_to, date, give, go_to_turn, hopeless_order, ink, nameplate, open_game,
-  open_on_phone, pacing, position, quill, saved_turns, scores, standing, status, storage_key,
-  todays_scores, written_orders,
+  open_on_phone, position, quill, saved_turns, scores, standing, status, storage_key, todays_scores,
+  written_orders,
 }
 import ./rules/diary { Diary }
 import ./rules/game { Turn }
-import ./rules/helpers { blameless, diary_of, overrun, squandered }
+import ./rules/helpers { diary_of }
 import ./rules/opponent { Opponent }
+import ./rules/samples { blameless, overrun, pacing, squandered }
 import ./words
 
 with test_tabs

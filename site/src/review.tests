@@ -1,10 +1,10 @@
 // Stepping through a finished game.
 import test_tabs { css, open_blank_tab, open_tab, role, wait }
 import ./pages {
-  blotted_lines, date, go_to_turn, ink, open_game, pacing, position, quill, save_game, scores,
-  standing, status, storage_key, written_orders,
+  blotted_lines, date, go_to_turn, ink, open_game, position, quill, save_game, scores, standing,
+  status, storage_key, written_orders,
 }
-import ./rules/helpers { overrun, squandered }
+import ./rules/samples { overrun, pacing, squandered }
 
 with test_tabs
 

@@ -1,8 +1,9 @@
 import test_tabs { becomes_true, css, wait }
 import ./pages {
-  ambush, before_ambush, blotted_lines, holdings, open_game, pacing, place_of, quill, scores,
-  status, storage_key, todays_scores, written_orders,
+  blotted_lines, holdings, open_game, place_of, quill, scores, status, storage_key, todays_scores,
+  written_orders,
 }
+import ./rules/samples { ambush, before_ambush, pacing }
 
 with test_tabs
 

@@ -1,9 +1,7 @@
 // What's in view after each thing that the scribe does, and when the page must stay where it is.
 import test_tabs { BrowserTab, css, wait }
-import ./pages {
-  ambush, before_ambush, open_game, open_on_phone, rout, save_game, status, todays_scores,
-}
-import ./rules/helpers { squandered }
+import ./pages { open_game, open_on_phone, save_game, status, todays_scores }
+import ./rules/samples { ambush, before_ambush, rout, squandered }
 
 with test_tabs
 

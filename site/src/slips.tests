@@ -1,7 +1,7 @@
 // The owl's verdict on a finished game.
 import test_tabs { BrowserTab, css, wait }
 import ./pages { go_to_turn, open_game, position, save_game, scores }
-import ./rules/helpers { blameless, close_run, overrun, squandered }
+import ./rules/samples { blameless, close_run, overrun, squandered }
 
 with test_tabs
 

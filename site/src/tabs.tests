@@ -2,9 +2,9 @@
 import random
 import test_tabs { BrowserTab, becomes_true, css, open_blank_tab, open_tab, wait }
 import ./pages {
-  ambush, before_ambush, change_to, date, open_game, pacing, save_game, saved_turns, status,
-  storage_key, written_orders,
+  change_to, date, open_game, save_game, saved_turns, status, storage_key, written_orders,
 }
+import ./rules/samples { ambush, before_ambush, pacing }
 
 with test_tabs
 

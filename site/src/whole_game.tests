@@ -1,10 +1,8 @@
 // Plays whole games on the page, and checks the drawn yard against the words of the drawn record.
 // The model here shares no code with the rules.
 import test_tabs { BrowserTab, css, open_tab, wait }
-import ./pages {
-  ambush, before_ambush, blotted_lines, date, holdings, open_game, pacing, scores, status,
-  written_orders,
-}
+import ./pages { blotted_lines, date, holdings, open_game, scores, status, written_orders }
+import ./rules/samples { ambush, before_ambush, pacing }
 
 with test_tabs
 

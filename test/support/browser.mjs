@@ -9,7 +9,7 @@ import { setTimeout as sleep } from "node:timers/promises"
 
 const types = { ".html": "text/html", ".js": "text/javascript", ".css": "text/css", ".svg": "image/svg+xml" }
 
-// The same game as in site/src/rules/helpers.tests.
+// The same game as in site/src/rules/samples.tests.
 const squandered = [
   "gray 2 north", "white 3 south", "blue 3 north", "white 2 south", "plum 1 east",
   "4: gold 3 south", "plum 2 north", "gold 3 west", "plum 3 north", "gold 2 east", "blue 1 south",

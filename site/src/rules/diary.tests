@@ -1,4 +1,5 @@
-import ./helpers { diary_of, game_after, squandered, turn }
+import ./helpers { diary_of, game_after, turn }
+import ./samples { squandered }
 
 test "a diary gives back its game, and both histories of each revision" {
   turns = ["blue 2 north", "gold 1 south", "gray 1 north", "2: red 1 south", "1: blue 1 east"]

@@ -1,4 +1,5 @@
-import ./helpers { blameless, close_run, diary_of, game_after, overrun, squandered, turn }
+import ./helpers { diary_of, game_after, turn }
+import ./samples { blameless, close_run, overrun, squandered }
 
 // Each slip's turn, numbered from 1 as on the page, and its cost.
 fn costs(turns: [Str]) -> List<(Int, Cost)> {
