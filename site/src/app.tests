@@ -1,7 +1,7 @@
 import test_tabs { css, open_tab, wait }
 import ./pages {
-  blotted_lines, go_to_turn, holdings, open_game, place_of, quill, save_game, scores, status,
-  storage_key, written_orders,
+  blotted_lines, click_all, go_to_turn, holdings, named_bird, nameplate, open_game, place_of, quill,
+  save_game, scores, status, storage_key, until_mid_search, written_orders,
 }
 import ./rules/opponent { Opponent }
 import ./rules/samples { ambush, before_ambush, pacing, rout, squandered }
@@ -115,7 +115,7 @@ test "the twentieth line ends the game, and the side with more squares wins" {
   expect tab.count(css(".target, .grip")) == 0
   tab.click("Play again")
   expect written_orders(tab) == [] and scores(tab) == ["3", "3"]
-  expect tab.texts(css(".effort b")) == ["The Gosling"]
+  expect named_bird(tab) == "The Gosling"
 }
 
 test "a scribe with no pieces left fills the line with a blotted order" {
@@ -130,13 +130,13 @@ test "the goose says how many orders and revisions it weighed" {
   // Red, gold and white have 3, 5 and 4 orders at the start.
   tab = open_game(pacing(1))
   wait(1s)
-  expect tab.texts(css(".effort")) == ["The Gosling last weighed 12 orders."]
+  expect nameplate(tab) == "The Gosling last weighed 12 orders."
   tab.close()
 
   // It's the same position again, and lines 2 and 4 could each have been any other order.
   later = open_game(pacing(5))
   wait(1s)
-  expect later.texts(css(".effort")) == ["The Gosling last weighed 12 orders and 26 revisions."]
+  expect nameplate(later) == "The Gosling last weighed 12 orders and 26 revisions."
 }
 
 test "a new game takes the opponent and yard that were chosen, and keeps them" {
@@ -148,7 +148,7 @@ test "a new game takes the opponent and yard that were chosen, and keeps them" {
   tab.click("Begin")
   tab.reload()
   expect written_orders(tab) == [] and tab.count(css("#yard .trunk")) == 4
-  expect tab.texts(css(".effort b")) == ["The Old Gander"] and tab.is_visible("How It Goes")
+  expect named_bird(tab) == "The Old Gander" and tab.is_visible("How It Goes")
 }
 
 test "the page plays the bird that was chosen" {
@@ -169,7 +169,7 @@ test "another game starts with the same bird and yard, unless they're changed" {
   tab = open_game(pacing(20), opponent: :gander, yard: :orchard)
   tab.click("Play again")
   expect written_orders(tab) == [] and tab.count(css("#yard .trunk")) == 4
-  expect tab.texts(css(".effort b")) == ["The Old Gander"]
+  expect named_bird(tab) == "The Old Gander"
   tab.click("New game")
   expect tab.is_checked("The Old Gander") and tab.is_checked("The Orchard")
 }
@@ -177,17 +177,16 @@ test "another game starts with the same bird and yard, unless they're changed" {
 test "a new bird isn't credited with the old one's search" {
   tab = open_game(pacing(1))
   wait(1s)
-  expect tab.texts(css(".effort")) == ["The Gosling last weighed 12 orders."]
-  for choice in ["New game", "The Goose", "Begin"] { tab.click(choice) }
-  expect tab.texts(css(".effort")) == ["The Goose. Expects your reply, but can’t resist a quill."]
+  expect nameplate(tab) == "The Gosling last weighed 12 orders."
+  click_all(tab, ["New game", "The Goose", "Begin"])
+  expect nameplate(tab) == "The Goose. Expects your reply, but can’t resist a quill."
 }
 
 test "a turn that was thought out for one game is never played in another" {
-  // The goose pauses for 900 ms, and then thinks for 20. The gosling's answer is legal in the
-  // second game too, but the gander has a better one.
+  // The gosling's answer is legal in the second game too, but the gander has a better one.
   turns = ["plum 1 east", "white 1 west", "gray 1 east"]
   tab = open_game(turns)
-  wait(905ms)
+  wait(until_mid_search)
   expect written_orders(tab).size == 3
   save_game(tab, turns, opponent: :gander)
   wait(2s)

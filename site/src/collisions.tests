@@ -1,6 +1,6 @@
 // Saves that collide, because neither tab has yet heard of the other's.
-import test_tabs { BrowserTab, open_blank_tab, wait }
-import ./pages { change_to, give, go_to_turn, nameplate, save_game, saved_turns, standing }
+import test_tabs { BrowserTab, wait }
+import ./pages { change_to, give, nameplate, open_apart, saved_turns, standing, try_turn }
 import ./rules/game { Turn }
 import ./rules/samples { squandered }
 
@@ -39,18 +39,10 @@ fn await_answer(answer: Answer) -> Pair {
     :repeated => (26, "Plum", "three steps north")
   }
 
-  var pair = Pair { tabs: [open_blank_tab(browser: "one"), open_blank_tab(browser: "two")] }
-  for tab in pair.tabs {
-    save_game(tab, squandered[..count], opponent: :goose)
-    tab.visit("/")
-  }
-
+  tabs = ["one", "two"].map(browser => open_apart(browser, squandered[..count], opponent: :goose))
+  var pair = Pair { tabs }
   pair.exchange()
-  if answer == :repeated {
-    go_to_turn(pair.tabs[0], 9)
-    pair.tabs[0].click("Try this turn again")
-  }
-
+  if answer == :repeated { try_turn(pair.tabs[0], 9) }
   give(pair.tabs[0], piece, way)
   pair
 }

@@ -1,8 +1,8 @@
 // A scribe with no possible order chooses which one to write.
 import test_tabs { BrowserTab, css, role, wait }
 import ./pages {
-  blotted_lines, hopeless_order, open_game, open_on_phone, quill, save_game, scores, status,
-  written_orders,
+  blotted_lines, click_all, hopeless_order, open_game, open_on_phone, press_all, quill, save_game,
+  scores, status, written_orders,
 }
 import ./rules/samples { ambush, rout }
 
@@ -42,7 +42,7 @@ test "the keys that aim an order also choose a hopeless one, and Enter writes it
     ("p", "Plum piece, one step north."),
   )
   tab = open_game(rout)
-  for key in keys.words() { tab.press(key) }
+  press_all(tab, keys)
   expect hopeless_order(tab) == expected and written_orders(tab).size == 8
   tab.press("enter")
   expect written_orders(tab)[8..] == [expected]
@@ -50,7 +50,7 @@ test "the keys that aim an order also choose a hopeless one, and Enter writes it
 
 test "the choice outlasts a draft, but starts afresh on each turn" {
   tab = open_game(rout)
-  for label in ["Plum piece", "Two steps", "East", "Take up the quill"] { tab.click(label) }
+  click_all(tab, ["Plum piece", "Two steps", "East", "Take up the quill"])
   expect hopeless_order(tab) is none
   tab.click("Blue piece")
   tab.click("Cancel")
@@ -70,14 +70,12 @@ test "a revision brings back a hopeless order that was well chosen" {
   (planted, blotted, score) = each(("blue 3 north", false, "9"), ("gray 1 north", true, "6"))
   tab = open_game(rout + [planted, "red 1 south"])
   expect scores(tab) == ["5", "13"]
-  for label in [
+  click_all(tab, [
     "Revise line 3",
     "Blue piece, one step north",
     "Rewrite history",
     "Skip the replay",
-  ] {
-    tab.click(label)
-  }
+  ])
 
   expect scores(tab) == [score, "13"] and blotted_lines(tab).has("9") == blotted
   expect tab.texts(css("#record .returned .line-number")).has("9") != blotted
@@ -89,7 +87,7 @@ test "a scribe who can move is offered no impossible order" {
     expect tab.count(role(:button, label)) == 0
   }
 
-  for key in ["b", "left", "enter"] { tab.press(key) }
+  press_all(tab, "b left enter")
   expect written_orders(tab).size == 5
 }
 

@@ -1,12 +1,8 @@
-import test_tabs { BrowserTab, open_tab, wait }
-import ./pages { open_game, status, written_orders }
+import test_tabs { open_tab, wait }
+import ./pages { open_game, press_all, status, written_orders }
 import ./rules/samples { ambush, pacing }
 
 with test_tabs
-
-fn press_all(tab: BrowserTab, keys: Str) {
-  for key in keys.words() { tab.press(key) }
-}
 
 test "an order can be aimed and written from the keyboard" {
   tab = open_tab("/")

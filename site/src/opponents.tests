@@ -3,8 +3,9 @@ import json
 import random
 import test_tabs { BrowserTab, becomes_true, css, open_tab, role, wait }
 import ./pages {
-  change_key, change_to, date, give, go_to_turn, hopeless_order, ink, nameplate, open_game,
-  open_on_phone, place_of, saved_turns, scores, standing, status, storage_key, written_orders,
+  change_key, change_to, click_all, date, give, go_to_turn, hopeless_order, ink, is_in_view,
+  nameplate, open_game, open_on_phone, place_of, press_all, saved_turns, scores, standing, status,
+  storage_key, until_mid_search, written_orders,
 }
 import ./rules/diary { Diary }
 import ./rules/helpers { diary_of }
@@ -43,7 +44,7 @@ test "the birds are described as they are for a new game" {
   tab = open_level_game()
   tab.click("New game")
   described = tab.texts(css("dialog label"))[..3].list()
-  for label in ["Not now", "Change opponent"] { tab.click(label) }
+  click_all(tab, ["Not now", "Change opponent"])
   expect tab.texts(css("dialog label")) == described
 }
 
@@ -56,7 +57,7 @@ test "the Rules mention the change" {
 test "leaving the dialog or confirming the present bird changes nothing" {
   tab = open_level_game()
   save = tab.stored(:local, storage_key)
-  for label in ["Change opponent", "The Gosling"] { tab.click(label) }
+  click_all(tab, ["Change opponent", "The Gosling"])
   if each(true, false) { tab.press("escape") } else { tab.click("Not now") }
   tab.click("Change opponent")
   expect tab.is_checked("The Goose")
@@ -90,7 +91,7 @@ test "a draft stays open, with its chosen order" {
 
 test "the opponent can be changed during the owl's counsel, which stays, as does a hopeless order" {
   tab = open_game(rout)
-  for label in ["Plum piece", "West", "Ask the owl"] { tab.click(label) }
+  click_all(tab, ["Plum piece", "West", "Ask the owl"])
   wait(1s)
   change_to(tab, "The Old Gander")
   expect nameplate(tab) == gander and tab.count(css(".suggestion")) == 2
@@ -98,10 +99,9 @@ test "the opponent can be changed during the owl's counsel, which stays, as does
 }
 
 test "the new bird takes a turn that the last one had begun to think about" {
-  // The goose pauses for 900 ms, and then thinks for 20.
   tab = open_level_game()
   give(tab, "Blue", "two steps north")
-  wait(each(0ms, 905ms))
+  wait(each(0ms, until_mid_search))
   change_to(tab, "The Gosling")
   wait(5s)
   expect written_orders(tab)[6..] == ["Gold piece, three steps west."]
@@ -126,7 +126,7 @@ test "a finished game offers no change, and is played again with the bird that f
   expect not tab.is_visible("Change opponent")
   go_to_turn(tab, 7)
   expect not tab.is_visible("Change opponent")
-  for label in ["Done", "Play again"] { tab.click(label) }
+  click_all(tab, ["Done", "Play again"])
   expect written_orders(tab) == [] and tab.count(css("#yard .hay")) == 2
   expect nameplate(tab) == gosling and tab.is_visible("Change opponent")
 }
@@ -143,9 +143,9 @@ test "the dialog closes for good if the game ends behind it" {
 test "the opponent can be changed from the keyboard" {
   tab = open_level_game()
   tab.focus("Revise line 5")
-  for key in ["tab", "enter"] { tab.press(key) }
+  press_all(tab, "tab enter")
   expect tab.is_focused("The Goose")
-  for key in ["right", "enter"] { tab.press(key) }
+  press_all(tab, "right enter")
   expect nameplate(tab) == gander and tab.is_focused("Change opponent")
   expect written_orders(tab).size == 5
 }
@@ -157,10 +157,11 @@ test "the opponent can be changed on a phone" {
   tab.tap("Change opponent")
   wait(1s)
   expect not tab.overflows_horizontally(css("html, dialog, dialog label"))
-  expect tab.bounding_boxes(css("dialog :is(label, button)"))
-    .all(box => 0.0 <= box.x <= F64(width) - box.width and 0.0 <= box.y <= 800.0 - box.height)
+  controls = "dialog :is(label, button)"
+  expect is_in_view(tab, controls)
+  expect tab.bounding_boxes(css(controls)).all(box => 0.0 <= box.x <= F64(width) - box.width)
   for label in ["The Gosling", "Change"] { tab.tap(label) }
-  expect nameplate(tab) == gosling and 0.0 <= tab.bounding_box(css(".effort")).y <= 780.0
+  expect nameplate(tab) == gosling and is_in_view(tab, ".effort")
 }
 
 test "a change shows in every tab, sets off no replay, and outlasts a reload" {

@@ -1,7 +1,7 @@
 // A turn can't be taken back, so it has to be the one that the page was showing.
 import random
 import test_tabs { BrowserTab, css, open_tab, wait }
-import ./pages { hopeless_order, open_game, saved_turns, status, written_orders }
+import ./pages { hopeless_order, open_game, press_all, saved_turns, status, written_orders }
 import ./rules/order { Piece }
 import ./rules/samples { ambush, rout }
 import ./rules/yard { Direction }
@@ -11,7 +11,7 @@ with test_tabs
 
 test "a revision isn't made while another square is being previewed" {
   tab = open_game(ambush)
-  for key in ["q", "right", "enter", "left"] { tab.press(key) }
+  press_all(tab, "q right enter left")
   expect status(tab).starts_with("Blue piece, one step west. You’d hold 5")
 
   is_by_key = each(true, false)
@@ -82,7 +82,7 @@ test "however a turn is aimed and taken, it's never another than the one shown" 
 ) {
   set_time_limit(2m)
   tab = open_game(ambush)
-  for key in ending.opening.words() { tab.press(key) }
+  press_all(tab, ending.opening)
   for gesture in gestures {
     if takes_no_turn_but_the_one_shown(tab, () => make(tab, gesture)) { return }
   }

@@ -2,9 +2,9 @@
 import random
 import test_tabs { BrowserTab, becomes_true, css, open_tab, wait }
 import ./pages {
-  blotted_lines, change_to, date, give, go_to_turn, hopeless_order, ink, nameplate, open_game,
-  open_on_phone, position, quill, saved_turns, scores, standing, status, storage_key, todays_scores,
-  written_orders,
+  blotted_lines, change_to, click_all, date, give, go_to_turn, hopeless_order, ink, is_in_view,
+  nameplate, open_game, open_on_phone, position, quill, retry_label, saved_turns, scores, standing,
+  status, storage_key, todays_scores, try_turn, until_mid_search, written_orders,
 }
 import ./rules/diary { Diary }
 import ./rules/game { Turn }
@@ -17,13 +17,6 @@ with test_tabs
 
 const way_back = "Back to the first game"
 
-fn mark(tab: BrowserTab) -> Text { tab.texts(css(".retry")).join("") }
-
-fn try_turn(tab: BrowserTab, number: Int) {
-  go_to_turn(tab, number)
-  tab.click("Try this turn again")
-}
-
 // Takes the squandered game's turn 23 again.
 fn rewrite_line_5(tab: BrowserTab) {
   tab.click("Revise line 5")
@@ -34,7 +27,7 @@ fn rewrite_line_5(tab: BrowserTab) {
 fn expect_first_game(tab: BrowserTab) {
   expect status(tab) == "The goose wins, 14 to 10." and scores(tab) == ["10", "14"]
   expect saved_turns(tab) == diary_of(squandered).turns
-  expect mark(tab) == "" and not tab.is_visible(way_back) and date(tab) == ""
+  expect retry_label(tab) == "" and not tab.is_visible(way_back) and date(tab) == ""
 }
 
 test "the squandered game is won at a second try, and is still there after a try from that" {
@@ -44,7 +37,7 @@ test "the squandered game is won at a second try, and is still there after a try
   tab.click(css("li:first-child > .slip"))
   tab.click("Try this turn again")
   expect status(tab).starts_with("Your turn.") and date(tab) == ""
-  expect mark(tab) == "Second try, from turn 23" and scores(tab) == ["13", "13"]
+  expect retry_label(tab) == "Second try, from turn 23" and scores(tab) == ["13", "13"]
   expect written_orders(tab).size == 18 and ink(tab) == "Ink for 2 revisions"
   expect quill(tab) == "Your quill, 3 turns left"
 
@@ -55,12 +48,12 @@ test "the squandered game is won at a second try, and is still there after a try
 
   tab.reload()
   go_to_turn(tab, 7)
-  expect position(tab) == "Turn 7 of 24" and mark(tab) == "Second try, from turn 23"
+  expect position(tab) == "Turn 7 of 24" and retry_label(tab) == "Second try, from turn 23"
   wait(1s)
   expect tab.texts(css(".slip .kind")) == ["Turn 17", "Turn 7", "Turn 11"]
   tab.click("Try this turn again")
   tab.reload()
-  expect mark(tab) == "Second try, from turn 7" and date(tab) == ""
+  expect retry_label(tab) == "Second try, from turn 7" and date(tab) == ""
 
   tab.click(way_back)
   expect_first_game(tab)
@@ -80,7 +73,7 @@ test "a try is shared with a tab that was going over the game, and a new game dr
     },
   )
   for tab in tabs {
-    expect mark(tab) == "Second try, from turn 7" and scores(tab) == ["9", "9"]
+    expect retry_label(tab) == "Second try, from turn 7" and scores(tab) == ["9", "9"]
     expect written_orders(tab).size == 5 and status(tab).starts_with("Your turn.")
     expect not tab.is_visible("Go over the game")
       and position(tab) == ""
@@ -94,9 +87,11 @@ test "a try is shared with a tab that was going over the game, and a new game dr
   }
 
   starter = tabs[each(0, 1)]
-  for label in ["New game", "Begin"] { starter.click(label) }
+  click_all(starter, ["New game", "Begin"])
   wait(100ms)
-  for tab in tabs { expect mark(tab) == "" and not tab.is_visible(way_back) }
+  for tab in tabs {
+    expect retry_label(tab) == "" and not tab.is_visible(way_back)
+  }
 }
 
 test "playing again drops the try and the first game" {
@@ -106,7 +101,7 @@ test "playing again drops the try and the first game" {
   wait(1s)
   tab.click("Play again")
   tab.reload()
-  expect mark(tab) == "" and not tab.is_visible(way_back) and written_orders(tab) == []
+  expect retry_label(tab) == "" and not tab.is_visible(way_back) and written_orders(tab) == []
 }
 
 test "each of the scribe's turns, and no other, resumes from just before it" {
@@ -223,7 +218,7 @@ test "a try ends the replay in a tab that's behind" {
   expect date(behind).starts_with("Replaying")
   try_turn(ahead, 7)
   wait(100ms)
-  expect date(behind) == "" and mark(behind) == "Second try, from turn 7"
+  expect date(behind) == "" and retry_label(behind) == "Second try, from turn 7"
   expect status(behind) == "Your turn. The goose rewrote line 2."
 }
 
@@ -233,7 +228,7 @@ test "going back drops whatever the goose was about to play" {
 
   // The goose repeats its answer to the first of these, and has to search for the second.
   give(tab, "Plum", each("two steps north", "one step north"))
-  wait(each(0ms, 905ms))
+  wait(each(0ms, until_mid_search))
   tab.click(way_back)
   wait(5s)
   expect_first_game(tab)
@@ -275,7 +270,7 @@ test "neither a try nor going back undoes a new game that this tab hasn't heard 
   if label == way_back { tab.click("Try this turn again") }
   tab.store(:local, storage_key, "\{}", is_heard: false)
   tab.click(label)
-  expect saved_turns(tab) == [] and written_orders(tab) == [] and mark(tab) == ""
+  expect saved_turns(tab) == [] and written_orders(tab) == [] and retry_label(tab) == ""
 }
 
 test "the first game is kept when a try can't be saved" {
@@ -303,8 +298,7 @@ test "on a phone, a slip is looked at and tried again, with a draft priced again
   wait(1s)
   tab.tap("Revise line 1")
   expect scores(tab) == ["3", "3"] and todays_scores(tab) == ["today 15", "today 10"]
-  expect tab.bounding_boxes(css(".scoreboard, .playfield, .prompt button"))
-    .all(box => box.y >= 0.0 and box.y + box.height <= 800.0)
+  expect is_in_view(tab, ".scoreboard, .playfield, .prompt button")
   expect not tab.bounding_box(css(".date")).overlaps(tab.bounding_box(css(".retry")))
 }
 
@@ -317,7 +311,8 @@ test "a double click doesn't drop a try, even if the way back moves under the po
   cancel = tab.bounding_box("Cancel")
   tab.double_click("Cancel")
   wait(1s)
-  expect mark(tab) == "Second try, from turn 23" and tab.bounding_box(way_back).overlaps(cancel)
+  expect retry_label(tab) == "Second try, from turn 23"
+    and tab.bounding_box(way_back).overlaps(cancel)
 }
 
 test "clicking about at random in a review or a try breaks nothing" {

@@ -1,8 +1,8 @@
 // Stepping through a finished game.
 import test_tabs { css, open_blank_tab, open_tab, role, wait }
 import ./pages {
-  blotted_lines, date, go_to_turn, ink, open_game, position, quill, save_game, scores, standing,
-  status, storage_key, written_orders,
+  blotted_lines, date, go_to_turn, ink, load_game, open_game, position, press_all, quill, scores,
+  standing, status, storage_key, written_orders,
 }
 import ./rules/samples { overrun, pacing, squandered }
 
@@ -46,8 +46,7 @@ test "each turn looks just as it does in a game that has got no further" {
   unfinished = open_blank_tab(browser: "unfinished")
   for count in reverse 0..=squandered.size {
     go_to_turn(tab, count)
-    save_game(unfinished, squandered[..count])
-    unfinished.visit("/")
+    load_game(unfinished, squandered[..count])
     if unfinished.is_visible("Skip the replay") { unfinished.click("Skip the replay") }
     expect standing(tab) == standing(unfinished)
     expect tab.count(css(".grip, .target, #record button, .hopeless, .date")) == 0
@@ -82,7 +81,7 @@ test "the arrows move one turn at a time, and stop at each end" {
   tab = open_game(squandered)
   tab.click("Go over the game")
   expect tab.is_disabled("Previous turn")
-  for key in ["left", "right", "right", "right", "left"] { tab.press(key) }
+  press_all(tab, "left right right right left")
   expect position(tab) == "Turn 2 of 26" and tab.value("Turn on show") == "2"
 
   tab.press_in("Turn on show", "right")
@@ -111,7 +110,7 @@ test "the keys that play do nothing to a game that's being gone over" {
   go_to_turn(tab, 6)
   before = standing(tab)
   tab.focus(css(".prompt"))
-  for key in ["q", "b", "up", "enter", "r", "o"] { tab.press(key) }
+  press_all(tab, "q b up enter r o")
   wait(2s)
   expect standing(tab) == before and tab.count(css(".suggestion, .date")) == 0
 }
@@ -141,7 +140,7 @@ test "a review outlasts the Rules, and a spell in the background" {
   tab = open_game(squandered)
   go_to_turn(tab, 9)
   tab.click("Rules")
-  for key in ["right", "escape"] { tab.press(key) }
+  press_all(tab, "right escape")
   tab.hide()
   wait(1m)
   tab.show()

@@ -1,15 +1,11 @@
 // What's in view after each thing that the scribe does, and when the page must stay where it is.
 import test_tabs { BrowserTab, css, wait }
-import ./pages { open_game, open_on_phone, save_game, status, todays_scores }
+import ./pages { is_in_view, open_game, open_on_phone, press_all, save_game, status, todays_scores }
 import ./rules/samples { ambush, before_ambush, rout, squandered }
 
 with test_tabs
 
 fn top(tab: BrowserTab, selector: Str) -> F64 { tab.bounding_box(css(selector)).y }
-
-fn is_in_view(tab: BrowserTab, selector: Str, height: Int = 800) -> Bool {
-  tab.bounding_boxes(css(selector)).all(box => box.y >= 0.0 and box.y + box.height <= F64(height))
-}
 
 fn scroll_down(tab: BrowserTab, pixels: F64) {
   tab.scroll_by(css("h1"), 0.0, pixels)
@@ -119,7 +115,7 @@ test "pressing a slip brings the yard and the stepping buttons into view" {
 test "the goose's turn scrolls nothing" {
   (turns, keys) = each((before_ambush[..4].list(), "b up up up enter"), (rout, "b enter"))
   tab = open_on_phone(turns)
-  for key in keys.words() { tab.press(key) }
+  press_all(tab, keys)
   scroll_down(tab, 400.0)
   for _ in 0..12 {
     wait(500ms)

@@ -1,8 +1,9 @@
 // The same game, open in several tabs at once.
 import random
-import test_tabs { BrowserTab, becomes_true, css, open_blank_tab, open_tab, wait }
+import test_tabs { BrowserTab, becomes_true, css, open_tab, wait }
 import ./pages {
-  change_to, date, open_game, save_game, saved_turns, status, storage_key, written_orders,
+  change_to, click_all, date, open_apart, open_game, press_all, saved_turns, status, storage_key,
+  written_orders,
 }
 import ./rules/samples { ambush, before_ambush, pacing }
 
@@ -11,12 +12,7 @@ with test_tabs
 test "tabs that answer for the goose at the same moment write the same order" {
   // Gold and white can each go three steps south, which is a tie. Tabs in different browsers stand
   // for those that haven't yet heard of each other's saves.
-  tabs = List.filled_by(6, number => open_blank_tab(browser: "browser {number}"))
-  for tab in tabs {
-    save_game(tab, pacing(1))
-    tab.visit("/")
-  }
-
+  tabs = List.filled_by(6, number => open_apart("browser {number}", pacing(1)))
   wait(1s)
   answers = tabs.map(tab => written_orders(tab)[1])
   expect answers == List.filled(6, answers[0])
@@ -26,10 +22,7 @@ test "the goose breaks its ties differently from one game to another" {
   tab = open_tab("/")
   var answers = Set<Text>()
   for _ in 0..12 {
-    for choice in ["New game", "The Gosling", "Begin", "Gray piece, one step north"] {
-      tab.click(choice)
-    }
-
+    click_all(tab, ["New game", "The Gosling", "Begin", "Gray piece, one step north"])
     wait(1s)
     answers.add(written_orders(tab)[1])
   }
@@ -42,7 +35,7 @@ test "the goose breaks its ties differently from one game to another" {
 test "a tab in the background doesn't cut a replay short" {
   (playing, idle) = (open_game(ambush), open_game(ambush))
   idle.hide()
-  for key in ["q", "right", "enter", "r"] { playing.press(key) }
+  press_all(playing, "q right enter r")
   expect becomes_true(5s, () => playing.is_visible("Replaying line 5"))
 }
 
@@ -69,20 +62,20 @@ test "a round looks the same in every tab as it does in a tab that's alone" {
     (pacing(8), "q ] up up enter r"),
   )
   alone = open_game(turns)
-  for key in keys.words() { alone.press(key) }
+  press_all(alone, keys)
   expected = commentary(alone)
   alone.close()
 
   tabs = [open_game(turns), open_game(turns)]
   (playing, watched) = (tabs[each(0, 1)], tabs[each(0, 1)])
-  for key in keys.words() { playing.press(key) }
+  press_all(playing, keys)
   expect commentary(watched) == expected
 }
 
 // Rewrites line 1 of the ambush as "Blue piece, one step east".
 fn rewrite_ambush() -> BrowserTab {
   tab = open_game(ambush)
-  for key in ["q", "right", "enter", "r"] { tab.press(key) }
+  press_all(tab, "q right enter r")
   tab
 }
 
@@ -141,12 +134,8 @@ test "every replay runs to its end, whenever other tabs are opened, reloaded or 
   )
   var rng = random.new(each(0..6))
   var tabs: List<Watched> = [Watched { tab: open_game(turns) }]
-  alone = open_blank_tab(browser: "alone")
-  save_game(alone, turns)
-  alone.visit("/")
-  for tab in [alone, tabs[0].tab] {
-    for key in keys.words() { tab.press(key) }
-  }
+  alone = open_apart("alone", turns)
+  for tab in [alone, tabs[0].tab] { press_all(tab, keys) }
 
   for tick in 0..36 {
     wait(500ms)
@@ -220,15 +209,15 @@ test "the scribe's turn or a new game in another tab ends a replay" {
   wait(1s)
   other = open_tab("/")
   expect date(replaying) == "Back to line 2" and date(other) == ""
-  presses: List<Str> = each(["Gray piece, one step north"], ["New game", "Begin"])
-  for label in presses { other.click(label) }
+  labels: List<Str> = each(["Gray piece, one step north"], ["New game", "Begin"])
+  click_all(other, labels)
   wait(100ms)
   expect date(replaying) == "" and written_orders(replaying) == written_orders(other)
 }
 
 test "a revision for a game that has moved on unheard is neither made nor replayed" {
   tab = open_game(ambush)
-  for key in ["q", "right", "enter"] { tab.press(key) }
+  press_all(tab, "q right enter")
   tab.store(:local, storage_key, "\{}", is_heard: false)
   tab.press("r")
   expect written_orders(tab) == [] and status(tab).starts_with("Your turn.")

@@ -1,7 +1,9 @@
 // Plays whole games on the page, and checks the drawn yard against the words of the drawn record.
 // The model here shares no code with the rules.
 import test_tabs { BrowserTab, css, open_tab, wait }
-import ./pages { blotted_lines, date, holdings, open_game, scores, status, written_orders }
+import ./pages {
+  blotted_lines, click_all, date, holdings, open_game, scores, status, written_orders,
+}
 import ./rules/samples { ambush, before_ambush, pacing }
 
 with test_tabs
@@ -138,7 +140,7 @@ fn watch_round(tab: BrowserTab, obstacles: [(Int, Int)]) {
 
 fn play_out(opponent: Str, yard: Str, obstacles: [(Int, Int)]) {
   tab = open_tab("/")
-  for choice in ["New game", opponent, yard, "Begin"] { tab.click(choice) }
+  click_all(tab, ["New game", opponent, yard, "Begin"])
   while not tab.is_visible("Play again") {
     take_turn(tab, obstacles)
     watch_round(tab, obstacles)
