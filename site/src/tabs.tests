@@ -9,6 +9,13 @@ import ./rules/samples { ambush, before_ambush, pacing }
 
 with test_tabs
 
+test "two tabs share one game, and the goose answers only once" {
+  (first, second) = (open_tab("/"), open_tab("/"))
+  first.click("Gray piece, three steps north")
+  wait(5s)
+  expect written_orders(first).size == 2 and written_orders(second) == written_orders(first)
+}
+
 test "tabs that answer for the goose at the same moment write the same order" {
   // Gold and white can each go three steps south, which is a tie. Tabs in different browsers stand
   // for those that haven't yet heard of each other's saves.
