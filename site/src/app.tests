@@ -1,9 +1,10 @@
 // Taking turns, from the first order to the result.
 import test_tabs { css, open_tab, wait }
 import ./pages {
-  blotted_lines, holdings, named_bird, open_game, place_of, quill, scores, status, written_orders,
+  blotted_lines, holdings, named_bird, open_game, place_of, quill, remark, scores, status,
+  written_orders,
 }
-import ./rules/samples { ambush, pacing, rout }
+import ./rules/samples { ambush, pacing, rout, squandered }
 
 with test_tabs
 
@@ -93,4 +94,24 @@ test "the scribe isn't urged to use the goose's quill, or one that has no ink" {
   dry = open_game(turns)
   expect quill(dry) == "The ink has run dry" and not dry.is_visible("Take up the quill")
   expect status(dry) == "Your turn. The goose wrote “White piece, one step north.”"
+}
+
+test "the goose's remark and the warning about a new game follow the game from start to end" {
+  (count, said, is_in_progress) = each(
+    (
+      0,
+      "Do write it all down, scribe. I’ll just hold on to this quill. It was mine to begin with.",
+      false,
+    ),
+    (22, "You remember it differently? How sad. It’s in writing.", true),
+    (26, "History is written by the geese.", false),
+  )
+  tab = open_game(squandered[..count], opponent: :goose)
+  expect remark(tab) == said
+  expect if count == 0 {
+    status(tab) == "Your turn. Pick one of your pieces, and then a numbered square."
+  }
+
+  tab.click("New game")
+  expect tab.is_visible("This ends the game in progress.") == is_in_progress
 }

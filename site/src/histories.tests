@@ -1,6 +1,6 @@
-import test_tabs { BrowserTab, css, wait }
+import test_tabs { BrowserTab, css, role, wait }
 import ./pages { holdings, open_game, save_game }
-import ./rules/samples { ambush }
+import ./rules/samples { ambush, squandered }
 
 with test_tabs
 
@@ -77,4 +77,17 @@ test "a new revision is shown in place of an earlier one that was looked up" {
   save_game(tab, turns + ["3: gray 2 north"])
   wait(100ms)
   expect summary(tab).starts_with("You rewrote line 3:")
+}
+
+test "a finished game has a tab for each of its six revisions, and opens at the last" {
+  tab = open_game(squandered, opponent: :goose)
+  expect tab.texts(role(:tab)) == ["I", "II", "III", "IV", "V", "VI"]
+  expect summary(tab)
+    == "The goose rewrote line 9: 3 lines blotted, 1 line restored, white saved, red saved."
+  expect tallies(tab) == ["you 15, goose 5", "you 8, goose 12"]
+
+  tab.click("V")
+  expect summary(tab)
+    == "You rewrote line 5: 5 lines blotted, 1 line restored, red captured, plum saved."
+  expect tallies(tab) == ["you 13, goose 13", "you 15, goose 5"]
 }

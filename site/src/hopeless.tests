@@ -2,7 +2,7 @@
 import test_tabs { BrowserTab, css, role, wait }
 import ./pages {
   blotted_lines, click_all, hopeless_order, open_game, open_on_phone, press_all, quill, save_game,
-  scores, status, written_orders,
+  scores, status, todays_scores, written_orders,
 }
 import ./rules/samples { ambush, rout }
 
@@ -130,4 +130,18 @@ test "in a short window, the yard makes room for a hopeless order and its button
   tab.resize(1366, 680)
   button = tab.bounding_box("Write a hopeless order")
   expect button.y + button.height <= 680.0
+}
+
+test "a draft of a line that had no possible order offers nothing, and can be canceled" {
+  tab = open_game(rout + ["gray 1 north", "red 1 south"], opponent: :goose)
+  tab.click("Revise line 9")
+  expect status(tab)
+    == "Line 9 says “Gray piece, one step north.” No other order was possible then."
+  expect tab.count(css(".grip, .target, .hopeless")) == 0
+  expect tab.is_disabled("Rewrite history") and tab.is_disabled("Later line")
+  expect scores(tab) == ["5", "12"] and todays_scores(tab) == ["today 5", "today 13"]
+
+  tab.click("Cancel")
+  expect hopeless_order(tab) == "Gray piece, one step north."
+  expect tab.is_visible("Write a hopeless order")
 }

@@ -131,6 +131,7 @@ pub fn hopeless_order(tab: BrowserTab) -> Text? { tab.texts(css(".hopeless outpu
 pub fn quill(tab: BrowserTab) -> Text { tab.texts(css(".inkstand p")).join("") }
 pub fn ink(tab: BrowserTab) -> Text { tab.name_of(css(".drops")) }
 pub fn position(tab: BrowserTab) -> Text { tab.texts(css(".stepper b")).join("") }
+pub fn remark(tab: BrowserTab) -> Text { tab.texts(css(".heckler blockquote")).join("") }
 pub fn nameplate(tab: BrowserTab) -> Text { tab.texts(css(".effort")).join("") }
 pub fn named_bird(tab: BrowserTab) -> Text { tab.texts(css(".effort b")).join("") }
 pub fn retry_label(tab: BrowserTab) -> Text { tab.texts(css(".retry")).join("") }

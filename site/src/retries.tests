@@ -3,8 +3,8 @@ import random
 import test_tabs { BrowserTab, becomes_true, css, open_tab, wait }
 import ./pages {
   blotted_lines, change_to, click_all, date, give, go_to_turn, hopeless_order, ink, is_in_view,
-  nameplate, open_game, open_on_phone, position, quill, retry_label, saved_turns, scores, standing,
-  status, storage_key, todays_scores, try_turn, until_mid_search, written_orders,
+  nameplate, open_game, open_on_phone, position, quill, remark, retry_label, saved_turns, scores,
+  standing, status, storage_key, todays_scores, try_turn, until_mid_search, written_orders,
 }
 import ./rules/diary { Diary }
 import ./rules/game { Turn }
@@ -417,4 +417,36 @@ test "a change in one try isn't made again in the next from the same turn" {
   for tab in tabs {
     expect nameplate(tab) == "The Goose. That answer is repeated from the earlier game."
   }
+}
+
+test "after a change there and back, the same answer is a fresh one, with a count until a reload" {
+  tab = open_game(squandered, opponent: :goose)
+  try_turn(tab, 7)
+  change_to(tab, "The Gosling")
+  change_to(tab, "The Goose")
+  give(tab, "Plum", "two steps north")
+  wait(1s)
+  expect written_orders(tab)[6..] == ["Gold piece, three steps west."]
+  expect nameplate(tab) == "The Goose last weighed 13 orders."
+
+  tab.reload()
+  expect nameplate(tab) == "The Goose. Expects your reply, but can’t resist a quill."
+}
+
+test "going back closes the review of a try" {
+  tab = open_game(squandered, opponent: :goose)
+  try_turn(tab, 23)
+  give(tab, "Gray", "two steps south")
+  wait(1s)
+  expect status(tab) == "You win, 14 to 13. That was a second try, from turn 23."
+  expect remark(tab) == "I shall be publishing my own account."
+
+  tab.click("Go over the game")
+  expect status(tab) == "Nothing has been written yet. Step forward to see each turn as it stood."
+  for _ in 0..3 { tab.click("Next turn") }
+  expect position(tab) == "Turn 3 of 24"
+
+  tab.click(way_back)
+  expect position(tab) == ""
+  expect_first_game(tab)
 }

@@ -1,9 +1,9 @@
 import test_tabs { becomes_true, css, wait }
 import ./pages {
-  blotted_lines, holdings, open_game, place_of, quill, scores, status, storage_key, todays_scores,
-  written_orders,
+  blotted_lines, date, give, holdings, open_game, place_of, quill, scores, status, storage_key,
+  todays_scores, written_orders,
 }
-import ./rules/samples { ambush, before_ambush, pacing }
+import ./rules/samples { ambush, before_ambush, pacing, squandered }
 
 with test_tabs
 
@@ -172,4 +172,16 @@ test "a blotted line that's rewritten loses its blot before the replay reaches i
   tab.click("Gray piece, one step north")
   tab.click("Rewrite history")
   expect tab.is_visible("Back to line 5") and blotted_lines(tab) == []
+}
+
+test "a replay runs to its end behind the Rules, which stay open" {
+  tab = open_game(squandered[..4], opponent: :goose)
+  give(tab, "Plum", "one step east")
+  expect becomes_true(2s, () => date(tab) == "Back to line 4")
+  tab.click("Rules")
+  wait(5s)
+  expect tab.is_visible("The Rules") and date(tab) == ""
+
+  tab.click("Back to the yard")
+  expect status(tab) == "Your turn. The goose rewrote line 4." and scores(tab) == ["9", "9"]
 }

@@ -2,10 +2,10 @@
 import random
 import test_tabs { BrowserTab, becomes_true, css, open_tab, wait }
 import ./pages {
-  change_to, click_all, date, open_apart, open_game, press_all, saved_turns, status, storage_key,
-  written_orders,
+  change_to, click_all, date, named_bird, open_apart, open_game, press_all, saved_turns, status,
+  storage_key, written_orders,
 }
-import ./rules/samples { ambush, before_ambush, pacing }
+import ./rules/samples { ambush, before_ambush, pacing, squandered }
 
 with test_tabs
 
@@ -229,4 +229,21 @@ test "a revision for a game that has moved on unheard is neither made nor replay
   tab.press("r")
   expect written_orders(tab) == [] and status(tab).starts_with("Your turn.")
   expect tab.count(css(".date")) == 0
+}
+
+test "a tab that's behind names a new bird at once, and later shows the last one's answer" {
+  first = open_game(squandered[..22], opponent: :goose)
+  click_all(first, ["Revise line 1", "Gray piece, three steps north", "Rewrite history"])
+  wait(5s)
+  behind = open_tab("/")
+  expect becomes_true(10s, () => written_orders(first).size == 19)
+  change_to(behind, "The Gosling")
+  expect named_bird(behind) == "The Gosling" and written_orders(behind).size == 18
+  expect date(behind).starts_with("Replaying line")
+
+  expect becomes_true(10s, () => date(behind) == "")
+  for tab in [first, behind] {
+    expect named_bird(tab) == "The Gosling"
+    expect written_orders(tab)[18..] == ["Red piece, one step south."]
+  }
 }
