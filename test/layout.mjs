@@ -110,10 +110,10 @@ await runTests({
     await tab.resize(390, 800, 16)
     await tab.tryTurnAgain(23)
     await tab.click("Revise line 18")
-    await tab.until(() => [...document.querySelectorAll(".scoreboard, .playfield, .date, #yard-buttons button")]
+    await tab.until(() => [...document.querySelectorAll(".scoreboard, .playfield, .yard-label, #yard-buttons button")]
       .map(element => element.getBoundingClientRect())
       .every(box => box.top >= 0 && box.bottom <= innerHeight))
-    assert.deepEqual(await tab.texts(".date, .retry"), ["The yard before line 18", "Second try, from turn 23"])
+    assert.deepEqual(await tab.texts(".yard-label, .retry-label"), ["The yard before line 18", "Second try, from turn 23"])
     assert.deepEqual(await tab.texts(".score :is(strong, b)"), ["11", "13", "14", "13"])
     await expectLegible(tab, phones)
   },

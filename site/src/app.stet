@@ -8,7 +8,7 @@ import ./views/counsel { Counsel, Slips }
 import ./views/heckler { Heckler }
 import ./views/histories { Histories }
 import ./views/nameplate { Nameplate }
-import ./views/new_game { NewGameDialog, OpponentDialog }
+import ./views/choice_dialogs { NewGameDialog, OpponentDialog }
 import ./views/playfield { Playfield }
 import ./views/primer { Primer, RulesDialog }
 import ./views/prompt { Prompt }

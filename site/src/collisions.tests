@@ -1,6 +1,6 @@
 // Saves that collide, because neither tab has yet heard of the other's.
 import test_tabs { BrowserTab, wait }
-import ./pages { change_to, give, nameplate, open_apart, saved_turns, standing, try_turn }
+import ./pages { change_to, give, nameplate, open_apart, saved_turns, snapshot, try_turn }
 import ./rules/game { Turn }
 import ./rules/samples { squandered }
 
@@ -80,5 +80,5 @@ test "however a change collides with the goose's answer, it holds and the answer
     }
   }
 
-  expect standing(pair.tabs[0]) == standing(pair.tabs[1])
+  expect snapshot(pair.tabs[0]) == snapshot(pair.tabs[1])
 }

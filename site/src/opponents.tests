@@ -3,9 +3,9 @@ import json
 import random
 import test_tabs { BrowserTab, becomes_true, css, open_tab, role, wait }
 import ./pages {
-  change_key, change_to, click_all, date, give, go_to_turn, hopeless_order, ink, is_in_view,
-  nameplate, open_game, open_on_phone, place_of, press_all, saved_turns, scores, standing, status,
-  storage_key, until_mid_search, written_orders,
+  change_key, change_to, click_all, give, go_to_turn, hopeless_order, ink, is_in_view, nameplate,
+  open_game, open_on_phone, place_of, press_all, saved_turns, scores, snapshot, status, storage_key,
+  until_mid_search, written_orders, yard_label,
 }
 import ./rules/diary { Diary }
 import ./rules/helpers { diary_of }
@@ -23,9 +23,9 @@ fn open_level_game() -> BrowserTab { open_game(squandered[..6], opponent: :goose
 
 test "each new bird takes the next turn, and isn't credited with the last one's search" {
   tab = open_level_game()
-  before = (standing(tab), status(tab))
+  before = (snapshot(tab), status(tab))
   change_to(tab, "The Gosling")
-  expect (standing(tab), status(tab)) == before and nameplate(tab) == gosling
+  expect (snapshot(tab), status(tab)) == before and nameplate(tab) == gosling
   give(tab, "Blue", "two steps north")
   wait(1s)
   expect written_orders(tab)[6..] == ["Gold piece, three steps west."]
@@ -83,7 +83,7 @@ test "a draft stays open, with its chosen order" {
   tab.click("Change opponent")
   tab.press("escape")
   change_to(tab, "The Gosling")
-  expect date(tab) == "The yard before line 5" and ink(tab) == "Ink for 5 revisions"
+  expect yard_label(tab) == "The yard before line 5" and ink(tab) == "Ink for 5 revisions"
   expect tab.attribute("Gray piece, three steps east", "aria-pressed") == "true"
   tab.click("Rewrite history")
   expect written_orders(tab)[4] == "Gray piece, three steps east."
@@ -169,7 +169,7 @@ test "a change shows in every tab, sets off no replay, and outlasts a reload" {
   change_to(tabs[0], "The Old Gander")
   wait(100ms)
   for tab in tabs {
-    expect nameplate(tab) == gander and date(tab) == ""
+    expect nameplate(tab) == gander and yard_label(tab) == ""
     tab.reload()
     expect nameplate(tab) == gander
   }
@@ -194,7 +194,7 @@ test "another tab keeps its draft, and its open dialog follows the change" {
   wait(100ms)
   expect other.is_checked("The Gosling")
   other.click("Not now")
-  expect date(other) == "The yard before line 5"
+  expect yard_label(other) == "The yard before line 5"
   expect other.attribute("Gray piece, three steps east", "aria-pressed") == "true"
 }
 
@@ -208,12 +208,12 @@ test "a change during the goose's replay is shown at once, and one after it repe
     () => change_to(changer, "The Gosling"),
   )
   wait(100ms)
-  expect nameplate(replaying) == gosling and date(replaying) == "Back to line 4"
+  expect nameplate(replaying) == gosling and yard_label(replaying) == "Back to line 4"
 
   wait(5s)
   change_to(changer, "The Goose")
   wait(100ms)
-  expect nameplate(replaying) == goose and date(replaying) == ""
+  expect nameplate(replaying) == goose and yard_label(replaying) == ""
 }
 
 test "a tab that hasn't heard of a change doesn't play the last bird's answer" {
@@ -260,7 +260,7 @@ test "whenever tabs change the bird, each answer is the present bird's, and the 
 
     answer = bird.decide(Diary { turns }.game_after(turns.size), 0) else panic("there's a turn")
     expect becomes_true(20s, () => tabs.all(tab => tab.is_visible("Ask the owl")))
-    expect saved_turns(mover) == turns + [answer.turn] and standing(tabs[0]) == standing(tabs[1])
+    expect saved_turns(mover) == turns + [answer.turn] and snapshot(tabs[0]) == snapshot(tabs[1])
   }
 }
 

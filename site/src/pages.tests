@@ -126,7 +126,7 @@ pub fn place_of(tab: BrowserTab, piece: Str, within: Str = "#yard") -> (Int, Int
 pub fn scores(tab: BrowserTab) -> List<Text> { tab.texts(css(".score strong")) }
 pub fn todays_scores(tab: BrowserTab) -> List<Text> { tab.texts(css(".score .today")) }
 pub fn status(tab: BrowserTab) -> Text { tab.texts(css(".prompt p")).join("") }
-pub fn date(tab: BrowserTab) -> Text { tab.texts(css(".date")).join("") }
+pub fn yard_label(tab: BrowserTab) -> Text { tab.texts(css(".yard-label")).join("") }
 pub fn hopeless_order(tab: BrowserTab) -> Text? { tab.texts(css(".hopeless output")).first() }
 pub fn quill(tab: BrowserTab) -> Text { tab.texts(css(".inkstand p")).join("") }
 pub fn ink(tab: BrowserTab) -> Text { tab.name_of(css(".drops")) }
@@ -134,7 +134,7 @@ pub fn position(tab: BrowserTab) -> Text { tab.texts(css(".stepper b")).join("")
 pub fn remark(tab: BrowserTab) -> Text { tab.texts(css(".heckler blockquote")).join("") }
 pub fn nameplate(tab: BrowserTab) -> Text { tab.texts(css(".effort")).join("") }
 pub fn named_bird(tab: BrowserTab) -> Text { tab.texts(css(".effort b")).join("") }
-pub fn retry_label(tab: BrowserTab) -> Text { tab.texts(css(".retry")).join("") }
+pub fn retry_label(tab: BrowserTab) -> Text { tab.texts(css(".retry-label")).join("") }
 
 // Whether all that matches lies between the top and the bottom of a window of this height.
 pub fn is_in_view(tab: BrowserTab, selector: Str, height: Int = 800) -> Bool {
@@ -142,7 +142,7 @@ pub fn is_in_view(tab: BrowserTab, selector: Str, height: Int = 800) -> Bool {
 }
 
 // All that's shown of a position, whether it's being played or gone over.
-pub fn standing(tab: BrowserTab) -> List<List<Text>> {
+pub fn snapshot(tab: BrowserTab) -> List<List<Text>> {
   [
     holdings(tab),
     tab.texts(css("#yard .piece, .scoreboard, #record header, #record .entry, .comparison")),

@@ -30,7 +30,7 @@ fn mood(game: Game, turns: [Turn]) -> Mood {
   last_line = game.history.size() - 1
   if reaction(game, last, last_line) is some(found) { return found }
   if game.mover == :goose { return :pondering }
-  reaction(game, turns[turns.size - 2], last_line - 1) else standing_mood(game)
+  reaction(game, turns[turns.size - 2], last_line - 1) else usual_mood(game)
 }
 
 // How the goose takes a turn that's out of the ordinary. `line` is where a new order was written.
@@ -47,7 +47,7 @@ fn reaction(game: Game, turn: Turn, line: Int) -> Mood? {
   }
 }
 
-fn standing_mood(game: Game) -> Mood {
+fn usual_mood(game: Game) -> Mood {
   if game.ink_left() > 0 and game.quill == :goose and game.loan_left == 1 { return :plotting }
   if game.ink_left() > 0 and game.quill == :scribe and game.loan_left == loan_turns { return :wary }
   if game.board().lead(:goose) >= 0 { :smug } else { :sour }

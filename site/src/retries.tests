@@ -2,9 +2,9 @@
 import random
 import test_tabs { BrowserTab, becomes_true, css, open_tab, wait }
 import ./pages {
-  blotted_lines, change_to, click_all, date, give, go_to_turn, hopeless_order, ink, is_in_view,
-  nameplate, open_game, open_on_phone, position, quill, remark, retry_label, saved_turns, scores,
-  standing, status, storage_key, todays_scores, try_turn, until_mid_search, written_orders,
+  blotted_lines, change_to, click_all, give, go_to_turn, hopeless_order, ink, is_in_view, nameplate,
+  open_game, open_on_phone, position, quill, remark, retry_label, saved_turns, scores, snapshot,
+  status, storage_key, todays_scores, try_turn, until_mid_search, written_orders, yard_label,
 }
 import ./rules/diary { Diary }
 import ./rules/game { Turn }
@@ -27,7 +27,7 @@ fn rewrite_line_5(tab: BrowserTab) {
 fn expect_first_game(tab: BrowserTab) {
   expect status(tab) == "The goose wins, 14 to 10." and scores(tab) == ["10", "14"]
   expect saved_turns(tab) == diary_of(squandered).turns
-  expect retry_label(tab) == "" and not tab.is_visible(way_back) and date(tab) == ""
+  expect retry_label(tab) == "" and not tab.is_visible(way_back) and yard_label(tab) == ""
 }
 
 test "the squandered game is won at a second try, and is still there after a try from that" {
@@ -36,7 +36,7 @@ test "the squandered game is won at a second try, and is still there after a try
   wait(1s)
   tab.click(css("li:first-child > .slip"))
   tab.click("Try this turn again")
-  expect status(tab).starts_with("Your turn.") and date(tab) == ""
+  expect status(tab).starts_with("Your turn.") and yard_label(tab) == ""
   expect retry_label(tab) == "Second try, from turn 23" and scores(tab) == ["13", "13"]
   expect written_orders(tab).size == 18 and ink(tab) == "Ink for 2 revisions"
   expect quill(tab) == "Your quill, 3 turns left"
@@ -53,7 +53,7 @@ test "the squandered game is won at a second try, and is still there after a try
   expect tab.texts(css(".slip .kind")) == ["Turn 17", "Turn 7", "Turn 11"]
   tab.click("Try this turn again")
   tab.reload()
-  expect retry_label(tab) == "Second try, from turn 7" and date(tab) == ""
+  expect retry_label(tab) == "Second try, from turn 7" and yard_label(tab) == ""
 
   tab.click(way_back)
   expect_first_game(tab)
@@ -66,7 +66,7 @@ test "a try is shared with a tab that was going over the game, and a new game dr
   go_to_turn(tabs[1], 8)
   expect not tabs[1].is_visible("Try this turn again")
   always(
-    () => tabs.all(tab => date(tab) == ""),
+    () => tabs.all(tab => yard_label(tab) == ""),
     () => {
       try_turn(tabs[0], 7)
       wait(2s)
@@ -111,10 +111,10 @@ test "each of the scribe's turns, and no other, resumes from just before it" {
   for number in 1..turns.size by 2 {
     go_to_turn(tab, number - 1)
     expect not tab.is_visible("Try this turn again")
-    before = standing(tab)
+    before = snapshot(tab)
     try_turn(tab, number)
     wait(2s)
-    expect standing(tab) == before and tab.is_visible("Ask the owl")
+    expect snapshot(tab) == before and tab.is_visible("Ask the owl")
     expect saved_turns(tab) == diary_of(turns[..number - 1]).turns
     tab.click(way_back)
   }
@@ -197,15 +197,15 @@ test "a revision in a try is replayed in every tab, until going back ends that" 
   try_turn(tabs[0], 23)
   rewrite_line_5(tabs[0])
   wait(500ms)
-  for tab in tabs { expect date(tab) == "Back to line 5" }
+  for tab in tabs { expect yard_label(tab) == "Back to line 5" }
 
   // By the later time, it's the goose's revision that's being replayed.
   wait(each(0s, 11s))
-  expect date(tabs[0]) != ""
+  expect yard_label(tabs[0]) != ""
   tabs[each(0, 1)].click(way_back)
   wait(100ms)
   for tab in tabs { expect_first_game(tab) }
-  always(() => tabs.all(tab => date(tab) == ""), () => wait(15s))
+  always(() => tabs.all(tab => yard_label(tab) == ""), () => wait(15s))
   for tab in tabs { expect_first_game(tab) }
 }
 
@@ -215,10 +215,10 @@ test "a try ends the replay in a tab that's behind" {
   wait(8s)
   behind = open_tab("/")
   expect becomes_true(10s, () => ahead.is_visible("Go over the game"))
-  expect date(behind).starts_with("Replaying")
+  expect yard_label(behind).starts_with("Replaying")
   try_turn(ahead, 7)
   wait(100ms)
-  expect date(behind) == "" and retry_label(behind) == "Second try, from turn 7"
+  expect yard_label(behind) == "" and retry_label(behind) == "Second try, from turn 7"
   expect status(behind) == "Your turn. The goose rewrote line 2."
 }
 
@@ -250,7 +250,7 @@ test "skipping a replay in one try doesn't cut the same replay short in the next
   expect becomes_true(10s, () => saved_turns(late).size == 24)
   expect becomes_true(
     10s,
-    () => date(late) == "Replaying line 18" and status(late).starts_with("You rewrite"),
+    () => yard_label(late) == "Replaying line 18" and status(late).starts_with("You rewrite"),
   )
 }
 
@@ -299,7 +299,7 @@ test "on a phone, a slip is looked at and tried again, with a draft priced again
   tab.tap("Revise line 1")
   expect scores(tab) == ["3", "3"] and todays_scores(tab) == ["today 15", "today 10"]
   expect is_in_view(tab, ".scoreboard, .playfield, .prompt button")
-  expect not tab.bounding_box(css(".date")).overlaps(tab.bounding_box(css(".retry")))
+  expect not tab.bounding_box(css(".yard-label")).overlaps(tab.bounding_box(css(".retry-label")))
 }
 
 test "a double click doesn't drop a try, even if the way back moves under the pointer" {

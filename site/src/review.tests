@@ -1,8 +1,8 @@
 // Stepping through a finished game.
 import test_tabs { css, open_blank_tab, open_tab, role, wait }
 import ./pages {
-  blotted_lines, date, go_to_turn, ink, load_game, open_game, position, press_all, quill, scores,
-  standing, status, storage_key, written_orders,
+  blotted_lines, go_to_turn, ink, load_game, open_game, position, press_all, quill, scores,
+  snapshot, status, storage_key, written_orders, yard_label,
 }
 import ./rules/samples { overrun, pacing, squandered }
 
@@ -26,7 +26,7 @@ test "the squandered game is shown as it stood, and going over it touches nothin
   // The goose was to move then, but mustn't now.
   wait(5s)
   tab.click("Next turn")
-  expect written_orders(tab).size == 5 and scores(tab) == ["9", "9"] and date(tab) == ""
+  expect written_orders(tab).size == 5 and scores(tab) == ["9", "9"] and yard_label(tab) == ""
   expect ink(tab) == "Ink for 5 revisions" and quill(tab) == "Your quill, 3 turns left"
   expect written_orders(tab)[3] == "Gold piece, three steps south."
   expect tab.has_text(css(".summary"), "The goose rewrote line 4:") and tab.count(role(:tab)) == 0
@@ -48,8 +48,8 @@ test "each turn looks just as it does in a game that has got no further" {
     go_to_turn(tab, count)
     load_game(unfinished, squandered[..count])
     if unfinished.is_visible("Skip the replay") { unfinished.click("Skip the replay") }
-    expect standing(tab) == standing(unfinished)
-    expect tab.count(css(".grip, .target, #record button, .hopeless, .date")) == 0
+    expect snapshot(tab) == snapshot(unfinished)
+    expect tab.count(css(".grip, .target, #record button, .hopeless, .yard-label")) == 0
   }
 }
 
@@ -108,11 +108,11 @@ test "Escape leaves, wherever the focus is, and the next review starts from the 
 test "the keys that play do nothing to a game that's being gone over" {
   tab = open_game(squandered)
   go_to_turn(tab, 6)
-  before = standing(tab)
+  before = snapshot(tab)
   tab.focus(css(".prompt"))
   press_all(tab, "q b up enter r o")
   wait(2s)
-  expect standing(tab) == before and tab.count(css(".suggestion, .date")) == 0
+  expect snapshot(tab) == before and tab.count(css(".suggestion, .yard-label")) == 0
 }
 
 test "Two Histories keeps its own arrows, and goes back to the latest revision at each step" {

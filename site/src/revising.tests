@@ -1,7 +1,7 @@
 import test_tabs { becomes_true, css, wait }
 import ./pages {
-  blotted_lines, date, give, holdings, open_game, place_of, quill, scores, status, storage_key,
-  todays_scores, written_orders,
+  blotted_lines, give, holdings, open_game, place_of, quill, scores, status, storage_key,
+  todays_scores, written_orders, yard_label,
 }
 import ./rules/samples { ambush, before_ambush, pacing, squandered }
 
@@ -177,10 +177,10 @@ test "a blotted line that's rewritten loses its blot before the replay reaches i
 test "a replay runs to its end behind the Rules, which stay open" {
   tab = open_game(squandered[..4], opponent: :goose)
   give(tab, "Plum", "one step east")
-  expect becomes_true(2s, () => date(tab) == "Back to line 4")
+  expect becomes_true(2s, () => yard_label(tab) == "Back to line 4")
   tab.click("Rules")
   wait(5s)
-  expect tab.is_visible("The Rules") and date(tab) == ""
+  expect tab.is_visible("The Rules") and yard_label(tab) == ""
 
   tab.click("Back to the yard")
   expect status(tab) == "Your turn. The goose rewrote line 4." and scores(tab) == ["9", "9"]

@@ -29,7 +29,7 @@ test "however a draft is opened on a phone, the scores, the yard and its buttons
 
   if way == "tap" { tab.tap("Revise line 5") } else { tab.press(way) }
   expect tab.is_visible("Rewrite history") and tab.is_visible("Cancel")
-  expect is_in_view(tab, ".scoreboard, .playfield, .date, .prompt button")
+  expect is_in_view(tab, ".scoreboard, .playfield, .yard-label, .prompt button")
 }
 
 test "a draft from far down the record brings today's score too, if there's room for it" {

@@ -2,8 +2,8 @@
 import random
 import test_tabs { BrowserTab, becomes_true, css, open_tab, wait }
 import ./pages {
-  change_to, click_all, date, named_bird, open_apart, open_game, press_all, saved_turns, status,
-  storage_key, written_orders,
+  change_to, click_all, named_bird, open_apart, open_game, press_all, saved_turns, status,
+  storage_key, written_orders, yard_label,
 }
 import ./rules/samples { ambush, before_ambush, pacing, squandered }
 
@@ -51,7 +51,7 @@ fn commentary(tab: BrowserTab) -> List<Text> {
   var said = List<Text>()
   for _ in 0..60 {
     wait(250ms)
-    now = "{date(tab)} {status(tab)}"
+    now = "{yard_label(tab)} {status(tab)}"
     if said.last() != now { said.push(now) }
   }
 
@@ -117,17 +117,17 @@ test "the goose gives the same answer if the tab that was replaying is closed" {
 }
 
 // A tab, and the words that were last seen on its yard.
-data Watched { tab: BrowserTab, date: Text = "" }
+data Watched { tab: BrowserTab, label: Text = "" }
 
 // Expects that a replay either is where it was, or has gone on to its very next line.
 fn Watched.look(edit self, line_count: Int) {
-  now = date(@tab)
-  if now != @date and @date.cut_last(' ').1?.to_int() is some(line) {
-    next = if @date.starts_with("Back to") { line } else { line + 1 }
+  now = yard_label(@tab)
+  if now != @label and @label.cut_last(' ').1?.to_int() is some(line) {
+    next = if @label.starts_with("Back to") { line } else { line + 1 }
     if next <= line_count { expect now == "Replaying line {next}" }
   }
 
-  @date = now
+  @label = now
 }
 
 test "every replay runs to its end, whenever other tabs are opened, reloaded or closed" {
@@ -154,7 +154,7 @@ test "every replay runs to its end, whenever other tabs are opened, reloaded or 
       0 | 1 if tabs.size < 3 => tabs.push(Watched { tab: open_tab("/") })
       2 => {
         tabs[at].tab.reload()
-        tabs[at].date = ""
+        tabs[at].label = ""
       }
       3 if tabs.size > 1 => tabs.remove(at).tab.close()
       else => {}
@@ -184,7 +184,7 @@ test "changing the opponent neither ends a replay nor starts it again" {
   for line in 1..=5 {
     change_to(tabs[line % 2], ["The Gosling", "The Goose"][line % 2])
     wait(50ms)
-    for tab in tabs { expect date(tab) == "Replaying line {line}" }
+    for tab in tabs { expect yard_label(tab) == "Replaying line {line}" }
     wait(500ms)
   }
 }
@@ -203,23 +203,23 @@ test "a tab that's behind goes on to the goose's answer when its replay ends or 
   wait(3s)
   late = open_tab("/")
   wait(2500ms)
-  expect date(first) == "Back to line 2" and date(late) == "Replaying line 3"
+  expect yard_label(first) == "Back to line 2" and yard_label(late) == "Replaying line 3"
   expect written_orders(late)[1] == "Gold piece, one step west."
 
   if each(true, false) { late.click("Skip the replay") } else { wait(2s) }
-  expect date(late) == "Back to line 2" and written_orders(late) == written_orders(first)
-  expect becomes_true(5s, () => date(late) == "Replaying line 5")
+  expect yard_label(late) == "Back to line 2" and written_orders(late) == written_orders(first)
+  expect becomes_true(5s, () => yard_label(late) == "Replaying line 5")
 }
 
 test "the scribe's turn or a new game in another tab ends a replay" {
   replaying = open_game(before_ambush)
   wait(1s)
   other = open_tab("/")
-  expect date(replaying) == "Back to line 2" and date(other) == ""
+  expect yard_label(replaying) == "Back to line 2" and yard_label(other) == ""
   labels: List<Str> = each(["Gray piece, one step north"], ["New game", "Begin"])
   click_all(other, labels)
   wait(100ms)
-  expect date(replaying) == "" and written_orders(replaying) == written_orders(other)
+  expect yard_label(replaying) == "" and written_orders(replaying) == written_orders(other)
 }
 
 test "a revision for a game that has moved on unheard is neither made nor replayed" {
@@ -228,7 +228,7 @@ test "a revision for a game that has moved on unheard is neither made nor replay
   tab.store(:local, storage_key, "\{}", is_heard: false)
   tab.press("r")
   expect written_orders(tab) == [] and status(tab).starts_with("Your turn.")
-  expect tab.count(css(".date")) == 0
+  expect tab.count(css(".yard-label")) == 0
 }
 
 test "a tab that's behind names a new bird at once, and later shows the last one's answer" {
@@ -239,9 +239,9 @@ test "a tab that's behind names a new bird at once, and later shows the last one
   expect becomes_true(10s, () => written_orders(first).size == 19)
   change_to(behind, "The Gosling")
   expect named_bird(behind) == "The Gosling" and written_orders(behind).size == 18
-  expect date(behind).starts_with("Replaying line")
+  expect yard_label(behind).starts_with("Replaying line")
 
-  expect becomes_true(10s, () => date(behind) == "")
+  expect becomes_true(10s, () => yard_label(behind) == "")
   for tab in [first, behind] {
     expect named_bird(tab) == "The Gosling"
     expect written_orders(tab)[18..] == ["Red piece, one step south."]

@@ -2,7 +2,7 @@
 // The model here shares no code with the rules.
 import test_tabs { BrowserTab, css, open_tab, wait }
 import ./pages {
-  blotted_lines, click_all, date, holdings, open_game, scores, status, written_orders,
+  blotted_lines, click_all, holdings, open_game, scores, status, written_orders, yard_label,
 }
 import ./rules/samples { ambush, before_ambush, pacing }
 
@@ -73,14 +73,14 @@ fn Model.score(self, side: Str) -> Int { @rows.sum(row => row.count(held => held
 
 // How many lines of the record the yard says that it's showing.
 fn lines_shown(tab: BrowserTab) -> Int {
-  label = date(tab)
+  label = yard_label(tab)
   if label.is_empty() { return written_orders(tab).size }
   (words, some(digits)) = label.cut_last(' ') else panic("no line in {label}")
   line = digits.to_int() else panic("no line in {label}")
   match words {
     "The yard before line" | "Back to line" => line - 1
     "Replaying line" => line
-    else => panic("not a date: {label}")
+    else => panic("not a label of the yard: {label}")
   }
 }
 
@@ -99,8 +99,8 @@ fn expect_yard_matches_record(tab: BrowserTab, obstacles: [(Int, Int)]) {
 
 // Checks the figures that the scribe is given for a draft, against the record that it would
 // replace.
-fn expect_true_preview(tab: BrowserTab, standing: [Text], obstacles: [(Int, Int)]) {
-  (was, now) = (replay(standing, obstacles), replay(written_orders(tab), obstacles))
+fn expect_true_preview(tab: BrowserTab, record_before: [Text], obstacles: [(Int, Int)]) {
+  (was, now) = (replay(record_before, obstacles), replay(written_orders(tab), obstacles))
   expect blotted_lines(tab) == now.blotted
   expect status(tab).contains("You’d hold {now.score("s")} to the goose’s {now.score("g")},")
 
@@ -111,13 +111,13 @@ fn expect_true_preview(tab: BrowserTab, standing: [Text], obstacles: [(Int, Int)
 
 // Takes the owl's revision whenever there is one, so that the record changes as much as it can.
 fn take_turn(tab: BrowserTab, obstacles: [(Int, Int)]) {
-  standing = written_orders(tab)
+  record_before = written_orders(tab)
   tab.click("Ask the owl")
   wait(100ms)
   tab.click(css(".suggestion:last-child"))
   if not tab.is_visible("Rewrite history") { return tab.press("enter") }
   expect_yard_matches_record(tab, obstacles)
-  expect_true_preview(tab, standing, obstacles)
+  expect_true_preview(tab, record_before, obstacles)
   tab.click("Rewrite history")
 }
 
@@ -126,12 +126,12 @@ const turn_buttons: List<Str> = ["Ask the owl", "Play again"]
 
 // Checks the yard at each line of any replay, and when it's the scribe's turn again.
 fn watch_round(tab: BrowserTab, obstacles: [(Int, Int)]) {
-  var last_date = ""
+  var last_label = ""
   for _ in 0..60 {
     is_over = turn_buttons.any(label => tab.is_visible(label))
-    if is_over or date(tab) != last_date { expect_yard_matches_record(tab, obstacles) }
+    if is_over or yard_label(tab) != last_label { expect_yard_matches_record(tab, obstacles) }
     if is_over { return }
-    last_date = date(tab)
+    last_label = yard_label(tab)
     wait(500ms)
   }
 
@@ -144,7 +144,7 @@ fn play_out(opponent: Str, yard: Str, obstacles: [(Int, Int)]) {
   while not tab.is_visible("Play again") {
     take_turn(tab, obstacles)
     watch_round(tab, obstacles)
-    expect date(tab) == ""
+    expect yard_label(tab) == ""
   }
 
   expect written_orders(tab).size == 20 and tab.count(css(".drops .spent")) >= 3

@@ -28,7 +28,7 @@ pub data Handover is Json { first_opponent: Opponent, turns_to_repeat: List<Turn
 
 // A change of opponent, and the game and the try that it's for. It's saved apart from the diary, so
 // that it can't overwrite a turn that another tab is saving, or be overwritten by one.
-pub data Change is Json { yard: Yard, seed: Int, start: Size?, bird: Opponent }
+pub data OpponentChange is Json { yard: Yard, seed: Int, start: Size?, bird: Opponent }
 
 pub data Story { game: Game, revisions: List<Revision> }
 
@@ -174,7 +174,7 @@ pub fn Diary.is_finished(self) -> Bool { @story() is some(story) and story.game.
 
 // The change that gives the goose's coming turns to another bird. It's none if that bird has them
 // already, or if the game is finished.
-pub fn Diary.change_to(self, bird: Opponent) -> Change? {
+pub fn Diary.change_to(self, bird: Opponent) -> OpponentChange? {
   spec is_over = played(@yard, @turns) is some(game) and game.is_over()
   claim (result is not none) == (bird != @opponent and not is_over)
   claim result is none or @heeding(result).opponent == bird
@@ -187,11 +187,11 @@ pub fn Diary.change_to(self, bird: Opponent) -> Change? {
   }
 
   if bird == @opponent or @is_finished() { return none }
-  Change { yard: @yard, seed: @seed, start: @retry?.start, bird }
+  OpponentChange { yard: @yard, seed: @seed, start: @retry?.start, bird }
 }
 
 // The diary with the latest change of opponent made, if that was for this game and this try at it.
-pub fn Diary.heeding(self, latest: Change?) -> Diary {
+pub fn Diary.heeding(self, latest: OpponentChange?) -> Diary {
   // The new bird isn't made to repeat another's answers.
   claim if latest is some(change)
       and change.yard == @yard

@@ -4,7 +4,7 @@ import ./history { History, replayed }
 import ./order { Order, Piece, Side }
 
 // How a later line fares in the new history, when that differs from the old.
-pub type Change = blotted | returned
+pub type LineChange = blotted | returned
 
 pub type Revision {
   pub readonly line: Size,
@@ -36,7 +36,7 @@ spec fn survives(history: History, piece: Piece) -> Bool {
 }
 
 // Whether a line below the rewritten one is obeyed in just one of the two histories.
-spec fn undergoes(revision: Revision, line: Int, change: Change) -> Bool {
+spec fn undergoes(revision: Revision, line: Int, change: LineChange) -> Bool {
   (was, now) = (is_obeyed(revision.before, line), is_obeyed(revision.after, line))
   line > revision.line and match change {
     :blotted => was and not now
@@ -74,8 +74,8 @@ pub fn Revision.swing(self) -> Int {
   @after.board().lead(@author()) - @before.board().lead(@author())
 }
 
-pub fn Revision.change_at(self, line: Size) -> Change? {
-  claim every change: Change { (result == change) == undergoes(self, line, change) }
+pub fn Revision.change_at(self, line: Size) -> LineChange? {
+  claim every change: LineChange { (result == change) == undergoes(self, line, change) }
 
   if line <= @line or line >= @after.size() { return none }
   match (@before.fate(line).is_blotted(), @after.fate(line).is_blotted()) {
@@ -86,7 +86,7 @@ pub fn Revision.change_at(self, line: Size) -> Change? {
 }
 
 // How many later lines undergo a change.
-pub fn Revision.count(self, change: Change) -> Int {
+pub fn Revision.count(self, change: LineChange) -> Int {
   claim result == range_list(0, @before.orders.size).count(line => undergoes(self, line, change))
 
   List.filled_by(@after.size(), line => @change_at(line)).count(found => found == change)

@@ -1,6 +1,6 @@
 import ./helpers { game_after, order }
 
-fn changes(revision: Revision) -> List<Change?> {
+fn changes(revision: Revision) -> List<LineChange?> {
   List.filled_by(revision.after.size(), line => revision.change_at(line))
 }
 

@@ -175,10 +175,10 @@ fn board_worth(board: Board, side: Side, lines_left: Int) -> Int {
     return lead.clamp(-1, 1) * victory_worth + lead * square_worth
   }
 
-  spare_pieces = piece_count(board, side) - piece_count(board, side.rival())
+  spare_pieces = pieces_left(board, side) - pieces_left(board, side.rival())
   lead * square_worth + spare_pieces * 2 * lines_left
 }
 
-fn piece_count(board: Board, side: Side) -> Int {
+fn pieces_left(board: Board, side: Side) -> Int {
   Piece.all.count(piece => piece.side == side and board.place(piece) is not none)
 }

@@ -1,6 +1,6 @@
 // The game in progress, which is saved after every turn, and the goose who plays it.
 import storage
-import ../rules/diary { Change, Diary }
+import ../rules/diary { OpponentChange, Diary }
 import ../rules/game { Turn }
 import ../rules/opponent { Opponent }
 import ../rules/search { Survey }
@@ -15,7 +15,7 @@ live saved =
   storage.slot("goose-history", Diary {}, from_text: diary.read, on.outside_change: catch_up())
 
 // The goose's answer can come at any instant, so it and a change never write to the same slot.
-live latest_change = storage.slot<Change?>("goose-history-change", none)
+live latest_change = storage.slot<OpponentChange?>("goose-history-change", none)
 
 live current = @saved.value.heeding(@latest_change.value)
 

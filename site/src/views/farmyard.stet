@@ -29,7 +29,7 @@ pub view Farmyard(board: Board, label: Str, is_small: Bool = false, children: vi
     children()
     for piece in Piece.all {
       square = board.place(piece) else continue
-      <Standing piece={piece} square={square} has_tag={not is_small}/>
+      <PlacedPiece piece={piece} square={square} has_tag={not is_small}/>
     }
   </svg>
 }
@@ -99,7 +99,7 @@ view Obstacles(ground: Yard) {
   }
 }
 
-view Standing(piece: Piece, square: Square, has_tag: Bool) {
+view PlacedPiece(piece: Piece, square: Square, has_tag: Bool) {
   <g class="piece {piece.name}" style.translate="{center_x(square)}px {center_y(square)}px">
     <g transform="translate(0 -3)"><figures.Figure piece={piece}/></g>
     if has_tag {

@@ -4,7 +4,7 @@
   width: min(100%, max(21rem, 100svh - 15.5rem));
   margin-inline: auto;
   container-type: inline-size;
-  scroll-margin-block: 0.35rem 1px; /* The date sticks out above the yard. */
+  scroll-margin-block: 0.35rem 1px; /* The label sticks out above the yard. */
 }
 
 /* A scribe with no pieces needs more of that room, to choose a hopeless order. */
@@ -60,7 +60,7 @@ button {
 .target.loss span { border-color: var(--rubric); color: var(--rubric) }
 .target[aria-pressed="true"] { box-shadow: 0 0 0 0.7cqw var(--ink), 0 0 2cqw 0.7cqw #fff }
 
-.date, .retry {
+.yard-label, .retry-label {
   position: absolute;
   margin: 0;
   padding: 0.1rem 0.7rem;
@@ -73,14 +73,14 @@ button {
 }
 
 /* Each label has a side of the fence to itself, so that neither can cover the other. */
-.date { top: -0.3rem; left: 0.4rem }
-.retry { right: 0.4rem; bottom: -0.3rem; background: var(--scribe-ink) }
+.yard-label { top: -0.3rem; left: 0.4rem }
+.retry-label { right: 0.4rem; bottom: -0.3rem; background: var(--scribe-ink) }
 
 /* On a small yard they'd cover the compass and the squares, so they stand outside the fence. */
 @container yard (width < 22.25rem) {
   .playfield { margin-top: 0.6rem; scroll-margin-top: 1.2rem }
-  .playfield:has(.retry) { margin-bottom: 0.8rem }
-  .date { top: auto; bottom: 100% }
-  .retry { top: 100%; bottom: auto }
+  .playfield:has(.retry-label) { margin-bottom: 0.8rem }
+  .yard-label { top: auto; bottom: 100% }
+  .retry-label { top: 100%; bottom: auto }
   .target.capture span { translate: 25% 0 }
 }

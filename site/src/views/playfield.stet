@@ -38,9 +38,9 @@ pub view Playfield() {
       }
     </div>
     if hand.draft is some(draft) {
-      <p class="date">"The yard before line {draft.line + 1}"</p>
+      <p class="yard-label">"The yard before line {draft.line + 1}"</p>
     } else if session.replayed is some(count) {
-      <p class="date">
+      <p class="yard-label">
         if count == scene.marked?.line {
           "Back to line {count + 1}"
         } else {
@@ -49,7 +49,7 @@ pub view Playfield() {
       </p>
     }
     if session.retried_turn is some(number) {
-      <p class="retry">"Second try, from turn {number}"</p>
+      <p class="retry-label">"Second try, from turn {number}"</p>
     }
   </div>
 }

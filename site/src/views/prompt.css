@@ -5,7 +5,7 @@ p { min-height: 2.6em; margin: 0; line-height: 1.3; text-wrap: balance }
 .prompt:focus { outline: none }
 .emblem { width: 1.4rem; height: 1.4rem }
 
-.verdict {
+.game-result {
   display: block;
   padding: 0.4rem 2rem;
   color: var(--parchment-light);

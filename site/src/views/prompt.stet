@@ -51,7 +51,7 @@ view Situation() {
   if session.review is not none {
     <PastTurn/>
   } else if session.game.outcome() is some(outcome) {
-    <Verdict outcome={outcome} board={session.game.board()}/>
+    <GameResult outcome={outcome} board={session.game.board()}/>
     if session.retried_turn is some(number) { " That was a second try, from turn {number}." }
   } else if session.replayed is not none and session.revisions.last() is some(revision) {
     author = if revision.author() == :goose { "The goose rewrites" } else { "You rewrite" }
@@ -145,10 +145,10 @@ view StepButton(label: Str, icon: icons.Drawing, line: Size?) {
   </button>
 }
 
-view Verdict(outcome: Outcome, board: Board) {
+view GameResult(outcome: Outcome, board: Board) {
   (yours, theirs) = (board.score(:scribe), board.score(:goose))
 
-  <strong class="verdict">
+  <strong class="game-result">
     match outcome {
       :won(:scribe) => "You win, {yours} to {theirs}."
       :won(:goose) => "The goose wins, {theirs} to {yours}."

@@ -16,7 +16,7 @@ pub view NewGameDialog(on.close) {
     on.close()
   }
 
-  <dialog.Dialog class="new-game" aria-label="A new game" on.close={on.close()}>
+  <dialog.Dialog class="choice-dialog" aria-label="A new game" on.close={on.close()}>
     <h2>"A New Game"</h2>
     <form on.submit={begin()}>
       <Birds bird={edit @bird}/>
@@ -68,7 +68,7 @@ pub view OpponentDialog(on.close) {
     on.close()
   }
 
-  <dialog.Dialog class="new-game" aria-label="Another opponent" on.close={on.close()}>
+  <dialog.Dialog class="choice-dialog" aria-label="Another opponent" on.close={on.close()}>
     <h2>"Another Opponent"</h2>
     <form on.submit={change()}>
       <Birds bird={edit @bird}/>

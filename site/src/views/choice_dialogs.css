@@ -1,4 +1,4 @@
-.new-game { width: 38rem }
+.choice-dialog { width: 38rem }
 .choices { display: grid; grid-template-columns: repeat(3, 1fr); gap: 0.5rem }
 
 label {
