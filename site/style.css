@@ -12,7 +12,9 @@
   --parchment: #f7edd4;
   --parchment-light: #fdf7e6;
   --ruling: #dcc9a0;
+  --button-edge: #b99f6e;
   --ink: #33261a;
+  --wet-ink: #201a26;
   --faded-ink: #6f5c44;
   --rubric: #9c2f1f;
   --gilt: #e9c15f;
@@ -40,7 +42,7 @@ h2 {
 }
 
 button:not(.plain, .primary, .ghost, [role="tab"]) {
-  border: 1px solid #b99f6e;
+  border: 1px solid var(--button-edge);
   color: var(--ink);
   background: var(--parchment-light);
 

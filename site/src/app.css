@@ -33,7 +33,9 @@ main {
 
 section { display: flex; flex-direction: column }
 
-/* The yard's column can be as narrow on a tablet as on a phone, so what's in it goes by its width. */
+/* The yard's column can be as narrow on a tablet as on a phone, so what's in it goes by its width.
+   It's a "narrow yard" below 22.25rem. A container query can't read a variable, so that breakpoint
+   is written out in scoreboard.css, playfield.css and review.css. Change the three together. */
 #yard { gap: 0.6rem; container: yard / inline-size }
 
 /* The owl's verdict makes the margin long, and the record mustn't stretch out of the window with it. */

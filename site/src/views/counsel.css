@@ -7,7 +7,7 @@ p { display: flex; align-items: center; gap: 0.5rem; margin: 0; font-size: 0.9re
   grid-template-columns: 1fr auto;
   gap: 0;
   padding: 0.3rem 0.6rem;
-  border: 1px solid #b99f6e;
+  border: 1px solid var(--button-edge);
   border-radius: var(--radius);
   background: var(--parchment-light);
   line-height: 1.2;

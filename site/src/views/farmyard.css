@@ -20,7 +20,7 @@ path { fill: none; stroke-linecap: round; stroke-linejoin: round }
 
 .trail path { stroke: var(--side-ink); stroke-width: 7 }
 .trail .shaft { stroke-dasharray: 1 13 }
-.trail .balked { stroke: #201a26; stroke-width: 9 }
+.trail .balked { stroke: var(--wet-ink); stroke-width: 9 }
 .trail .scuffle { fill: #fff6cf; stroke: var(--rubric); stroke-width: 3 }
 .trail.struck path { stroke: var(--rubric); opacity: 0.55 }
 .outline { fill: none; stroke: var(--rubric); stroke-width: 6 }

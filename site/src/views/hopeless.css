@@ -10,7 +10,7 @@ button {
   width: 2.4rem;
   height: 2.4rem;
   padding: 0;
-  border: 1px solid #b99f6e;
+  border: 1px solid var(--button-edge);
   border-radius: var(--radius);
   color: var(--scribe-ink);
   background: var(--parchment-light);

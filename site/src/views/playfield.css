@@ -76,7 +76,8 @@ button {
 .yard-label { top: -0.3rem; left: 0.4rem }
 .retry-label { right: 0.4rem; bottom: -0.3rem; background: var(--scribe-ink) }
 
-/* On a small yard they'd cover the compass and the squares, so they stand outside the fence. */
+/* On a narrow yard (see #yard in app.css) they'd cover the compass and the squares, so they stand
+   outside the fence. */
 @container yard (width < 22.25rem) {
   .playfield { margin-top: 0.6rem; scroll-margin-top: 1.2rem }
   .playfield:has(.retry-label) { margin-bottom: 0.8rem }

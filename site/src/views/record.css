@@ -37,7 +37,7 @@ li {
   left: 1.4rem;
   width: 1.9rem;
   height: 1.9rem;
-  fill: #201a26;
+  fill: var(--wet-ink);
   animation: splash 0.35s cubic-bezier(0.2, 1.4, 0.5, 1);
 }
 

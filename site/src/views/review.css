@@ -5,6 +5,7 @@ input { grid-column: 1 / -1; width: 100%; max-width: none; margin: 0 }
 
 .timeline { display: grid; gap: 0.2rem; width: min(100%, 22.5rem); margin-inline: auto }
 
+/* A narrow yard (see #yard in app.css) has no room between the buttons for the turn's number. */
 @container yard (width < 22.25rem) {
   .stepper { grid-template-columns: 1fr 1fr }
   b { grid-area: 2 / 1; justify-self: center }

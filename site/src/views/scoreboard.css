@@ -23,7 +23,7 @@ p { margin: 0; line-height: 1 }
 .inkstand { position: relative; display: grid; align-content: center; justify-items: center; gap: 0.45rem }
 .inkstand p { color: var(--side-ink); font-size: 0.92rem; text-align: center; text-wrap: balance }
 .drops { display: flex; gap: 0.15rem; margin-top: 0.5rem }
-.drops svg { width: 0.85rem; fill: #201a26; stroke: #201a26; transition: fill 0.6s }
+.drops svg { width: 0.85rem; fill: var(--wet-ink); stroke: var(--wet-ink); transition: fill 0.6s }
 .drops .spent { fill: transparent; stroke: var(--faded-ink) }
 
 /* The quill lies on the side of whoever has it. */
@@ -32,7 +32,8 @@ p { margin: 0; line-height: 1 }
 .dry .quill { opacity: 0.3 }
 .dry p { color: var(--faded-ink) }
 
-/* With no room between the scores, the inkstand has a row of its own. */
+/* A narrow yard (see #yard in app.css) has no room between the scores, so the inkstand has a row of
+   its own. */
 @container yard (width < 22.25rem) {
   .scoreboard { grid-template-columns: 1fr 1fr; row-gap: 0.1rem }
   .inkstand { display: flex; grid-area: 2 / span 2; align-items: center; justify-content: center; gap: 0.35rem }
