@@ -21,6 +21,10 @@ pub data Diary is Json {
   retry: Retry? = none,
 }
 
+// Which game a diary is of, and which try at it. `start` is none unless it's a second try. Taking
+// turns and changing the bird leave this as it was.
+data Attempt { yard: Yard, seed: Int, start: Size? }
+
 pub data Story { game: Game, revisions: List<Revision> }
 
 // What a list of turns means: begin a fresh game, and take each in order.
@@ -152,10 +156,12 @@ pub fn Diary.add(edit self, turn: Turn, seen: Diary, follows_skip: Bool = false)
 
 pub fn Diary.is_finished(self) -> Bool { @story() is some(story) and story.game.is_over() }
 
-// It's still the same game, and the same try at it, if turns were taken or the bird was changed.
+fn Diary.attempt(self) -> Attempt { Attempt { yard: @yard, seed: @seed, start: @retry?.start } }
+
+// Two games can share a yard and a seed, as those from before there were seeds do. A second try
+// keeps its first game, so two tries are told apart by that as well.
 fn Diary.is_same_game(self, other: Diary) -> Bool {
-  (@yard, @seed, @retry?.start) == (other.yard, other.seed, other.retry?.start)
-    and (@retry is none or @first_game() == other.first_game())
+  @attempt() == other.attempt() and (@retry is none or @first_game() == other.first_game())
 }
 
 pub fn Diary.is_at_same_turn(self, other: Diary) -> Bool {

@@ -1,9 +1,19 @@
 // Giving the goose's coming turns to another bird.
 part of diary
 
-// A change of opponent, and the game and the try that it's for. It's saved apart from the diary, so
-// that it can't overwrite a turn that another tab is saving, or be overwritten by one.
+// A change of opponent, and the Attempt that it's for, whose fields are saved beside the bird. It's
+// saved apart from the diary, so that it can't overwrite a turn that another tab is saving, or be
+// overwritten by one.
+//
+// It holds no first game, so it can't tell tries apart as `is_same_game` does. Instead, the page
+// drops it whenever a game or a try is begun or left.
 pub data OpponentChange is Json { yard: Yard, seed: Int, start: Size?, bird: Opponent }
+
+fn OpponentChange.new(attempt: Attempt, bird: Opponent) -> OpponentChange {
+  OpponentChange { yard: attempt.yard, seed: attempt.seed, start: attempt.start, bird }
+}
+
+fn OpponentChange.is_for(self, attempt: Attempt) -> Bool { self == OpponentChange(attempt, @bird) }
 
 // The change that gives the goose's coming turns to another bird. It's none if that bird has them
 // already, or if the game is finished.
@@ -20,7 +30,7 @@ pub fn Diary.change_to(self, bird: Opponent) -> OpponentChange? {
   }
 
   if bird == @opponent or @is_finished() { return none }
-  OpponentChange { yard: @yard, seed: @seed, start: @retry?.start, bird }
+  OpponentChange(@attempt(), bird)
 }
 
 // The diary with the latest change of opponent made, if that was for this game and this try at it.
@@ -48,7 +58,6 @@ pub fn Diary.heeding(self, latest: OpponentChange?) -> Diary {
   claim every earlier: Diary { result.interrupts(earlier) == @interrupts(earlier) }
 
   change = latest else return self
-  if (change.yard, change.seed, change.start) != (@yard, @seed, @retry?.start) { return self }
-  handover = Handover { first_opponent: @first_game().opponent, turns_to_repeat: [] }
-  Diary { ..self, opponent: change.bird, retry: @retry.map(retry => Retry { ..retry, handover }) }
+  if not change.is_for(@attempt()) { return self }
+  Diary { ..self, opponent: change.bird, retry: @retry?.handed_over(@opponent) }
 }

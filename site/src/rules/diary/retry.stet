@@ -6,8 +6,29 @@ part of diary
 pub data Retry is Json { start: Size, first_turns: List<Turn>, handover: Handover? = none }
 
 // What a try keeps once the opponent has been changed, in it or in a try that it came from. It no
-// longer shares the first game's bird, and the goose no longer repeats that game's answers.
+// longer shares the first game's bird, and the goose no longer repeats that game's answers. Apart
+// from claims, only the four methods below ask whether a try has one.
 pub data Handover is Json { first_opponent: Opponent, turns_to_repeat: List<Turn> }
+
+// The bird that finished the first game, if the try's own is `present`.
+fn Retry.first_opponent(self, present: Opponent) -> Opponent {
+  @handover?.first_opponent else present
+}
+
+// The earlier game whose answers the goose gives again, for as long as the scribe follows it.
+fn Retry.turns_to_repeat(self) -> List<Turn> { @handover?.turns_to_repeat else @first_turns }
+
+// The try once another bird has taken over from `present`, with no answers left to repeat.
+fn Retry.handed_over(self, present: Opponent) -> Retry {
+  handover = Handover { first_opponent: @first_opponent(present), turns_to_repeat: [] }
+  Retry { ..self, handover }
+}
+
+// A further try, which is begun from this one once that has ended with `turns`.
+fn Retry.further(self, start: Size, turns: [Turn]) -> Retry {
+  handover = @handover.map(earlier => Handover { ..earlier, turns_to_repeat: turns })
+  Retry { ..self, start, handover }
+}
 
 // The game that a second try was begun from, however many tries ago. Any other is its own.
 pub fn Diary.first_game(self) -> Diary {
@@ -15,7 +36,7 @@ pub fn Diary.first_game(self) -> Diary {
   claim result.opponent == (@retry?.handover?.first_opponent else @opponent)
   claim result.turns == (@retry?.first_turns else @turns) and result.retry is none
 
-  opponent = @retry?.handover?.first_opponent else @opponent
+  opponent = @retry?.first_opponent(@opponent) else @opponent
   turns = @retry?.first_turns else @turns
   Diary { ..self, opponent, turns, follows_skip: false, retry: none }
 }
@@ -48,8 +69,7 @@ pub fn Diary.try_again(edit self, at: Size, seen: Diary) -> Bool {
 
   is_allowed = self == seen and @is_finished() and at < @turns.size
   if not is_allowed or @game_after(at).mover != :scribe { return false }
-  handover = (@retry?.handover).map(earlier => Handover { ..earlier, turns_to_repeat: @turns })
-  retry = Retry { start: at, first_turns: @first_game().turns, handover }
+  retry = @retry?.further(at, @turns) else Retry { start: at, first_turns: @turns }
   self = Diary { ..@up_to(at), retry }
   true
 }
@@ -70,13 +90,9 @@ pub fn Diary.go_back(edit self, seen: Diary) -> Bool {
   true
 }
 
-// The earlier game whose answers the goose gives again, for as long as the scribe follows it.
-fn Diary.turns_to_repeat(self) -> List<Turn> {
-  retry = @retry else return []
-  retry.handover?.turns_to_repeat else retry.first_turns
-}
+fn Diary.turns_to_repeat(self) -> List<Turn> { @retry?.turns_to_repeat() else [] }
 
-// What came next in that earlier game, if a second try has repeated all of it so far.
+// What came next in the earlier game, if a second try has repeated all of it so far.
 pub fn Diary.precedent(self) -> Turn? {
   spec earlier = @retry?.handover?.turns_to_repeat else @retry?.first_turns
   claim every turn: Turn {
