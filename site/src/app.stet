@@ -1,14 +1,15 @@
 import worker
 import ./state/comparison
+import ./state/going_over
 import ./state/keys
 import ./state/owl
 import ./state/session
 import ./state/thinking
+import ./views/choice_dialogs { NewGameDialog, OpponentDialog }
 import ./views/counsel { Counsel, Slips }
 import ./views/heckler { Heckler }
 import ./views/histories { Histories }
 import ./views/nameplate { Nameplate }
-import ./views/choice_dialogs { NewGameDialog, OpponentDialog }
 import ./views/playfield { Playfield }
 import ./views/primer { Primer, RulesDialog }
 import ./views/prompt { Prompt }
@@ -48,7 +49,7 @@ view Page() {
         <button class="ghost" on.click={@open = :new_game}>"New game"</button>
       </div>
     </header>
-    <main class.reviewed={session.review is not none}>
+    <main class.reviewed={going_over.review is not none}>
       <section id="yard" aria-label="The yard">
         <Scoreboard/>
         <Playfield/>
@@ -68,14 +69,14 @@ view Page() {
 
 view Margin() {
   <div class="voice">
-    if session.review is not none {
+    if going_over.review is not none {
       <Slips/>
     } else if owl.counsel is some(survey) {
       <Counsel survey={survey}/>
     } else {
       <Heckler/>
     }
-    if session.review is none { <Nameplate on.change_opponent={@open = :opponent}/> }
+    if going_over.review is none { <Nameplate on.change_opponent={@open = :opponent}/> }
   </div>
   if comparison.revision is some(revision) { <Histories revision={revision}/> } else { <Primer/> }
 }

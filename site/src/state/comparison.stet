@@ -1,5 +1,6 @@
 // Which two histories are shown side by side, and at which line.
 import ../rules/revision { Revision }
+import ./going_over
 import ./hand
 import ./session
 
@@ -23,7 +24,10 @@ pub live lines_played: Size = {
 }
 
 task follow_latest {
-  restart on session.revisions.size, hand.draft?.line, session.review?.count, session.retried_turn
+  restart on session.revisions.size,
+    hand.draft?.line,
+    going_over.review?.count,
+    session.retried_turn
 
   @chosen = none
   @cursor = none

@@ -2,6 +2,7 @@
 import widgets/shortcuts { Command }
 import ../rules/order { Order, Piece }
 import ../rules/yard { Direction, max_steps }
+import ./going_over
 import ./hand
 import ./owl
 import ./session
@@ -40,7 +41,7 @@ pub fn keep_arrows(event: KeyEvent) {
 }
 
 pub fn press(event: KeyEvent) {
-  if session.review is not none { return press_in_review(event) }
+  if going_over.review is not none { return press_in_review(event) }
   pressed = @listener.press(event, commands) else return
   match pressed {
     :pick(piece) => pick(piece)
@@ -60,8 +61,8 @@ pub fn press(event: KeyEvent) {
 fn press_in_review(event: KeyEvent) {
   pressed = @listener.press(event, review_commands) else return
   match pressed {
-    :step(turns) => session.step(turns)
-    :done => session.close_review()
+    :step(turns) => going_over.step(turns)
+    :done => going_over.close()
   }
 }
 

@@ -4,6 +4,7 @@ import ../rules/diary { Diary }
 import ../rules/game { Game, Turn }
 import ../rules/search { Survey }
 import ../rules/verdict { Slip }
+import ./going_over
 import ./hand
 import ./scrolling
 import ./session
@@ -52,21 +53,21 @@ var weighed: (Diary, List<Slip>)? = none
 
 // The slips in the game that's being gone over. It's none until the owl has weighed that very game.
 pub live slips: List<Slip>? = if @weighed is some((diary, found))
-    and diary == session.review?.diary {
+    and diary == going_over.review?.diary {
   found
 } else {
   none
 }
 
 task weigh_turns {
-  restart on session.review?.diary
+  restart on going_over.review?.diary
 
-  diary = session.review?.diary else return
+  diary = going_over.review?.diary else return
   found = await thinking.aside(() => verdict.slips(diary))
   @weighed = (diary, found)
 }
 
 pub fn show_slip(slip: Slip) {
-  session.show_turn(slip.at + 1)
+  going_over.show_turn(slip.at + 1)
   scrolling.show_scores_and_yard()
 }

@@ -2,6 +2,7 @@
 import ../rules/game { Turn }
 import ../rules/search { Survey }
 import ../rules/verdict { Slip }
+import ../state/going_over
 import ../state/owl
 import ../state/scrolling
 import ../state/session
@@ -61,7 +62,7 @@ fn finding_text(slip_count: Size?) -> Text {
 view SlipButton(slip: Slip) {
   <button
     class="slip plain"
-    aria-current={if session.review?.count == slip.at + 1 { "true" } else { "false" }}
+    aria-current={if going_over.review?.count == slip.at + 1 { "true" } else { "false" }}
     on.click={owl.show_slip(slip)}
   >
     <span class="kind">"Turn {slip.at + 1}"</span>

@@ -2,6 +2,7 @@
 import ../rules/order { Order, Piece }
 import ../rules/revision { Revision }
 import ../rules/yard { Square }
+import ../state/going_over
 import ../state/hand
 import ../state/scene
 import ../state/scrolling
@@ -17,9 +18,9 @@ pub view Playfield() {
     id={scrolling.yard_id}
     class="playfield"
     class.routed={@is_routed}
-    class.reviewed={session.review is not none}
+    class.reviewed={going_over.review is not none}
     class.past={
-      hand.draft is not none or session.replayed is not none or session.review is not none
+      hand.draft is not none or session.replayed is not none or going_over.review is not none
     }
   >
     <Farmyard board={scene.board} label="The yard: {words.score_text(scene.board)}">

@@ -2,6 +2,7 @@
 import icons { Icon }
 import ../rules/board { Board }
 import ../rules/game { Game, Outcome, Turn }
+import ../state/going_over
 import ../state/hand { Draft }
 import ../state/owl
 import ../state/scrolling
@@ -14,15 +15,15 @@ import ./review { PastTurn, Stepper, Timeline }
 pub view Prompt() {
   <div class="prompt" tabindex="-1">
     // These come before the words, whose length varies, so that they stay under the finger.
-    if session.review is some(review) { <Stepper review={review}/> }
+    if going_over.review is some(review) { <Stepper review={review}/> }
     <p role="status"><Situation/></p>
     if hand.hopeless is some(order) { <HopelessChooser order={order}/> }
     <div id={scrolling.buttons_id} class="row">
-      if session.review is not none {
+      if going_over.review is not none {
         if session.turns.last()?.order().side() == :scribe {
           <button class="primary" on.click={session.try_again()}>"Try this turn again"</button>
         }
-        <button on.click={session.close_review()}>"Done"</button>
+        <button on.click={going_over.close()}>"Done"</button>
       } else if session.game.is_over() {
         <button class="primary" on.click={session.play_again()}>"Play again"</button>
         <button on.click={go_over()}><Owl class="emblem"/>"Go over the game"</button>
@@ -34,7 +35,7 @@ pub view Prompt() {
         <TurnButtons/>
       }
     </div>
-    if session.review is some(review) { <Timeline review={review}/> }
+    if going_over.review is some(review) { <Timeline review={review}/> }
     // This has a row of its own, away from the buttons that come and go.
     if session.retried_turn is not none {
       <button class="way-back ghost" on.click={session.go_back()}>"Back to the first game"</button>
@@ -48,7 +49,7 @@ fn go_over() {
 }
 
 view Situation() {
-  if session.review is not none {
+  if going_over.review is not none {
     <PastTurn/>
   } else if session.game.outcome() is some(outcome) {
     <GameResult outcome={outcome} board={session.game.board()}/>

@@ -1,8 +1,9 @@
 // The controls and the words for stepping through a finished game.
 import ../rules/game { Turn }
+import ../state/going_over { Review }
 import ../state/keys { keep_arrows }
 import ../state/owl
-import ../state/session { Review }
+import ../state/session
 import ../words
 import ./lead_chart { TurnChart }
 
@@ -13,9 +14,9 @@ fn position_text(review: Review) -> Text {
 
 pub view Stepper(review: Review) {
   <div class="stepper">
-    <button disabled={review.count == 0} on.click={session.step(-1)}>"Previous turn"</button>
+    <button disabled={review.count == 0} on.click={going_over.step(-1)}>"Previous turn"</button>
     <b>{position_text(review)}</b>
-    <button disabled={review.count == review.diary.turns.size} on.click={session.step(1)}>
+    <button disabled={review.count == review.diary.turns.size} on.click={going_over.step(1)}>
       "Next turn"
     </button>
     <input
@@ -25,7 +26,7 @@ pub view Stepper(review: Review) {
       min="0"
       max={review.diary.turns.size}
       value={Int(review.count)}
-      on.input={session.show_turn(value)}
+      on.input={going_over.show_turn(value)}
       on.keydown={keep_arrows(event)}
     />
   </div>
