@@ -2,6 +2,7 @@
 import ../rules/revision { Revision }
 import ./going_over
 import ./hand
+import ./replay
 import ./session
 
 var chosen: Int? = none
@@ -20,7 +21,7 @@ pub live revision: Revision? = if hand.draft is some(draft) {
 
 pub live lines_played: Size = {
   size = @revision?.after.size() else 0
-  (session.replayed else @cursor else size).clamp(0, size)
+  (replay.lines_played else @cursor else size).clamp(0, size)
 }
 
 task follow_latest {
@@ -34,12 +35,12 @@ task follow_latest {
 }
 
 pub fn choose(number: Int) {
-  session.skip_replay()
+  replay.skip()
   @chosen = number
   @cursor = none
 }
 
 pub fn move_to(lines_played: Int) {
-  session.skip_replay()
+  replay.skip()
   @cursor = lines_played
 }

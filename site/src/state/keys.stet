@@ -5,6 +5,7 @@ import ../rules/yard { Direction, max_steps }
 import ./going_over
 import ./hand
 import ./owl
+import ./replay
 import ./session
 
 pub type Action = pick(Piece) | reach(Direction) | quill | earlier | later | rewrite | owl | escape
@@ -53,7 +54,7 @@ pub fn press(event: KeyEvent) {
     :owl => if session.is_scribes_turn { owl.consult() }
     :escape => {
       hand.put_down_quill()
-      session.skip_replay()
+      replay.skip()
     }
   }
 }

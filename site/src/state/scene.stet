@@ -3,11 +3,12 @@ import ../rules/board { Board, Fate }
 import ../rules/history { History }
 import ../rules/revision { Revision }
 import ./hand
+import ./replay
 import ./session
 
 // The yard shows the present, unless it has been wound back for a draft or a replay.
 pub live lines_played: Size =
-  hand.draft?.line else session.replayed else session.game.history.size()
+  hand.draft?.line else replay.lines_played else session.game.history.size()
 
 pub live board: Board = session.game.history.board_after(@lines_played)
 
@@ -21,7 +22,7 @@ pub live marked: Revision? = if hand.draft is none {
 }
 
 // Until a replay reaches a line, that line keeps the fate that it had in the old history.
-pub fn is_pending(line: Size) -> Bool { session.replayed is some(count) and line >= count }
+pub fn is_pending(line: Size) -> Bool { replay.lines_played is some(count) and line >= count }
 
 pub fn fate(line: Size) -> Fate {
   if is_pending(line) and @marked is some(revision) and line != revision.line {

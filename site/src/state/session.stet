@@ -5,22 +5,14 @@ import ../rules/opponent { Opponent }
 import ../rules/search { Survey }
 import ../rules/yard { Yard }
 import ./going_over
+import ./replay
 import ./saves
 import ./thinking
 
 const goose_pause = 900ms
-const rewind_pause = 1300ms
-const line_pause = 550ms
-
-// A replay stays with the diary that it began with, even if the goose answers in another tab.
-var replaying: Diary? = none
-var last_skipped: Diary? = none
-
-// This tab has already shown this diary's latest turn, so it mustn't replay that for a new bird.
-var caught_up_to: Diary? = saves.current
 
 // The rest of the page only sees this diary, so a review can't give away a later revision.
-live shown: Diary = going_over.shown else @replaying else saves.current
+live shown: Diary = going_over.shown else replay.playing else saves.current
 
 live story = @shown.story() else panic("only games by the rules are read or saved")
 
@@ -41,18 +33,17 @@ pub live is_answer_repeated = Diary { ..saves.current, turns: @turns }.is_answer
 // What the goose searched through for its latest turn, if it chose that afresh.
 pub var goose_survey: Survey? = none
 
-// While a revision is being played out on the yard, this is how many lines have been replayed.
-pub var replayed: Size? = none
+live is_waiting_for_turn =
+  replay.playing is none and going_over.review is none and not @game.is_over()
 
-live is_waiting_for_turn = @replayed is none and going_over.review is none and not @game.is_over()
 pub live is_scribes_turn = @is_waiting_for_turn and @game.mover == :scribe
 pub live is_gooses_turn = @is_waiting_for_turn and @game.mover == :goose
 
 pub fn play(turn: Turn) {
   seen = @shown
-  follows_skip = @last_skipped is some(skipped) and skipped.is_at_same_turn(seen)
+  follows_skip = replay.was_skipped(seen)
   was_added = saves.edit_diary(it => it.add(turn, seen, follows_skip: follows_skip))
-  if was_added { replay_any_revision() }
+  if was_added { replay.show_latest(saves.current) }
 }
 
 pub fn start(yard: Yard, opponent: Opponent) {
@@ -99,64 +90,23 @@ fn leave_last_game() {
 
 // Ends whatever this tab was showing of the game as it was.
 fn clear_the_stage() {
-  stop_replay()
+  replay.reset()
   going_over.close()
   @goose_survey = none
-
-  // A second try can come to the very same diary again, and that replay hasn't been seen or
-  // skipped.
-  @last_skipped = none
-  @caught_up_to = none
 }
 
-// Another tab has saved. Its revision is replayed here too, so that this tab doesn't answer for the
-// goose while that one is still showing it.
+// Goes on to whatever another tab has saved. Its revision is replayed here too, so that this tab
+// doesn't answer for the goose while that one is still showing it.
 pub fn catch_up() {
-  if @replaying is some(earlier) and not saves.current.interrupts(earlier) { return }
-  if @caught_up_to is some(earlier) and saves.current.is_at_same_turn(earlier) { return }
+  if not replay.is_overtaken_by(saves.current) { return }
   clear_the_stage()
-  replay_any_revision()
+  replay.show_latest(saves.current)
 }
 
 // For the same reason, a tab that's just been opened replays a revision that's still unanswered.
-task join_replay {
-  if @game.mover == :goose { replay_any_revision() }
-}
-
-fn replay_any_revision() {
-  @caught_up_to = saves.current
-  if saves.current.line_to_replay() is some(line) { replay_from(line) }
-}
-
-action replay_from(line: Size) {
-  restart if running
-
-  @replaying = saves.current
-  @replayed = line
-  await sleep(rewind_pause)
-  for count in line + 1..=@game.history.size() {
-    @replayed = count
-    await sleep(line_pause)
-  }
-
-  finish_replay()
-}
-
-pub fn skip_replay() {
-  @last_skipped = @replaying else return
-  finish_replay()
-}
-
-fn finish_replay() {
-  was_answered = @turns != saves.current.turns
-  stop_replay()
-  if was_answered { catch_up() }
-}
-
-fn stop_replay() {
-  replay_from.stop()
-  @replaying = none
-  @replayed = none
+task join_game {
+  saved = saves.current
+  if @game.mover == :goose { replay.show_latest(saved) } else { replay.count_as_shown(saved) }
 }
 
 task goose_plays {

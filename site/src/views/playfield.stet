@@ -4,6 +4,7 @@ import ../rules/revision { Revision }
 import ../rules/yard { Square }
 import ../state/going_over
 import ../state/hand
+import ../state/replay
 import ../state/scene
 import ../state/scrolling
 import ../state/session
@@ -20,7 +21,7 @@ pub view Playfield() {
     class.routed={@is_routed}
     class.reviewed={going_over.review is not none}
     class.past={
-      hand.draft is not none or session.replayed is not none or going_over.review is not none
+      hand.draft is not none or replay.lines_played is not none or going_over.review is not none
     }
   >
     <Farmyard board={scene.board} label="The yard: {words.score_text(scene.board)}">
@@ -40,7 +41,7 @@ pub view Playfield() {
     </div>
     if hand.draft is some(draft) {
       <p class="yard-label">"The yard before line {draft.line + 1}"</p>
-    } else if session.replayed is some(count) {
+    } else if replay.lines_played is some(count) {
       <p class="yard-label">
         if count == scene.marked?.line {
           "Back to line {count + 1}"
@@ -60,7 +61,7 @@ view Trails() {
 
   if hand.draft is some(draft) {
     <Trail board={scene.board} order={@history.orders[draft.line]} is_struck={true}/>
-  } else if scene.marked is some(revision) and session.replayed == revision.line {
+  } else if scene.marked is some(revision) and replay.lines_played == revision.line {
     <Trail board={scene.board} order={revision.struck()} is_struck={true}/>
     <Trail board={scene.board} order={revision.amended()}/>
   } else if hand.aim is none and scene.lines_played > 0 {

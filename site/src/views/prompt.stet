@@ -5,6 +5,7 @@ import ../rules/game { Game, Outcome, Turn }
 import ../state/going_over
 import ../state/hand { Draft }
 import ../state/owl
+import ../state/replay
 import ../state/scrolling
 import ../state/session
 import ../words
@@ -27,8 +28,8 @@ pub view Prompt() {
       } else if session.game.is_over() {
         <button class="primary" on.click={session.play_again()}>"Play again"</button>
         <button on.click={go_over()}><Owl class="emblem"/>"Go over the game"</button>
-      } else if session.replayed is not none {
-        <button on.click={session.skip_replay()}>"Skip the replay"</button>
+      } else if replay.lines_played is not none {
+        <button on.click={replay.skip()}>"Skip the replay"</button>
       } else if hand.draft is some(draft) {
         <DraftButtons draft={draft}/>
       } else if session.is_scribes_turn {
@@ -54,7 +55,7 @@ view Situation() {
   } else if session.game.outcome() is some(outcome) {
     <GameResult outcome={outcome} board={session.game.board()}/>
     if session.retried_turn is some(number) { " That was a second try, from turn {number}." }
-  } else if session.replayed is not none and session.revisions.last() is some(revision) {
+  } else if replay.lines_played is not none and session.revisions.last() is some(revision) {
     author = if revision.author() == :goose { "The goose rewrites" } else { "You rewrite" }
     <strong>"{author} line {revision.line + 1}!"</strong>
     " It now reads “{words.order_text(revision.amended())}”, and all that follows must happen again."

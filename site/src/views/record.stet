@@ -3,6 +3,7 @@ import ../rules/board { Fate }
 import ../rules/game { record_lines }
 import ../rules/order { Order }
 import ../state/hand
+import ../state/replay
 import ../state/scene
 import ../state/session
 import ../words
@@ -32,7 +33,7 @@ view Entry(line: Size, order: Order, fate: Fate) {
     class="entry {order.side().name}"
     class.blotted={fate.is_blotted()}
     class.returned={@has_returned}
-    class.current={@is_drafted or session.replayed == line + 1}
+    class.current={@is_drafted or replay.lines_played == line + 1}
     class.pending={scene.is_pending(line) and line != scene.marked?.line}
   >
     <span class="line-number">{line + 1}</span>
