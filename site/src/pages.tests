@@ -11,8 +11,8 @@ import ./rules/yard { Yard }
 pub const storage_key = "goose-history"
 pub const change_key = "goose-history-change"
 
-// This long into its turn, the goose has begun to search and hasn't yet answered. It pauses for
-// 900 ms, and in a test its search takes 20 more.
+// This long into its turn, the goose has begun to search and hasn't yet answered. Its `pause` in
+// state/goose.stet is 900 ms, and in a test its search takes 20 more.
 pub const until_mid_search = 905ms
 
 // A page that's already open takes this for another tab's save.

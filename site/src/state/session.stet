@@ -1,15 +1,13 @@
-// The game in progress, which is saved after every turn, and the goose who plays it.
+// The game that's on show, and each step that changes the saved one. It has no vars, since `saves`,
+// `going_over`, `replay` and `goose` each keep their own.
 import ../rules/diary { Diary }
 import ../rules/game { Turn }
 import ../rules/opponent { Opponent }
-import ../rules/search { Survey }
 import ../rules/yard { Yard }
 import ./going_over
+import ./goose
 import ./replay
 import ./saves
-import ./thinking
-
-const goose_pause = 900ms
 
 // The rest of the page only sees this diary, so a review can't give away a later revision.
 live shown: Diary = going_over.shown else replay.playing else saves.current
@@ -27,17 +25,15 @@ pub live can_change_opponent = not saves.current.is_finished()
 // The turn that a second try began from, numbered from 1.
 pub live retried_turn: Int? = saves.current.retry.map(retry => retry.start + 1)
 
-// This goes by the turns on show, but a change of opponent ends it at once.
-pub live is_answer_repeated = Diary { ..saves.current, turns: @turns }.is_answer_repeated()
-
-// What the goose searched through for its latest turn, if it chose that afresh.
-pub var goose_survey: Survey? = none
-
 live is_waiting_for_turn =
   replay.playing is none and going_over.review is none and not @game.is_over()
 
 pub live is_scribes_turn = @is_waiting_for_turn and @game.mover == :scribe
 pub live is_gooses_turn = @is_waiting_for_turn and @game.mover == :goose
+
+pub fn go_over() {
+  if @game.is_over() { going_over.begin(saves.current) }
+}
 
 pub fn play(turn: Turn) {
   seen = @shown
@@ -56,17 +52,6 @@ pub fn play_again() { start(@game.history.yard, @opponent) }
 pub fn change_opponent(bird: Opponent) {
   saves.read_again()
   if saves.current.change_to(bird) is some(change) { saves.set_change(change) }
-}
-
-// Whichever tab changed the bird, the new one hasn't weighed anything yet.
-task forget_survey {
-  restart on @opponent
-
-  @goose_survey = none
-}
-
-pub fn go_over() {
-  if @game.is_over() { going_over.begin(saves.current) }
 }
 
 // Plays on from just before the turn that's on show.
@@ -92,7 +77,7 @@ fn leave_last_game() {
 fn clear_the_stage() {
   replay.reset()
   going_over.close()
-  @goose_survey = none
+  goose.forget_survey()
 }
 
 // Goes on to whatever another tab has saved. Its revision is replayed here too, so that this tab
@@ -107,21 +92,4 @@ pub fn catch_up() {
 task join_game {
   saved = saves.current
   if @game.mover == :goose { replay.show_latest(saved) } else { replay.count_as_shown(saved) }
-}
-
-task goose_plays {
-  run while @is_gooses_turn
-  restart on saves.current
-
-  await sleep(goose_pause)
-
-  // A search might not give that answer again, since another bird may have given it, and a game
-  // may be older than seeds are.
-  if saves.current.precedent() is some(earlier) { return play(earlier) }
-
-  (position, bird, seed) = (@game, @opponent, saves.current.seed)
-  decision = await thinking.aside(() => bird.decide(position, seed))
-  made = decision else return
-  @goose_survey = made.survey
-  play(made.turn)
 }

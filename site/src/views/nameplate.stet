@@ -1,4 +1,5 @@
 // The bird that the scribe is playing, with how much it searched and the way to change it.
+import ../state/goose
 import ../state/session
 import ../words
 
@@ -6,9 +7,9 @@ pub view Nameplate(on.change_opponent) {
   <div class="nameplate">
     <p class="effort">
       <b>{session.opponent.title}</b>
-      if session.is_answer_repeated {
+      if goose.is_answer_repeated {
         ". That answer is repeated from the earlier game."
-      } else if session.goose_survey is some(survey) {
+      } else if goose.survey is some(survey) {
         " last weighed {words.effort_text(survey)}."
       } else {
         ". {session.opponent.nature}"
