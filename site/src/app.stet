@@ -1,8 +1,8 @@
 import worker
 import ./state/comparison
-import ./state/going_over
 import ./state/keys
 import ./state/owl
+import ./state/phase
 import ./state/session
 import ./state/thinking
 import ./views/choice_dialogs { NewGameDialog, OpponentDialog }
@@ -49,7 +49,7 @@ view Page() {
         <button class="ghost" on.click={@open = :new_game}>"New game"</button>
       </div>
     </header>
-    <main class.reviewed={going_over.review is not none}>
+    <main class.reviewed={phase.is_review}>
       <section id="yard" aria-label="The yard">
         <Scoreboard/>
         <Playfield/>
@@ -69,14 +69,12 @@ view Page() {
 
 view Margin() {
   <div class="voice">
-    if going_over.review is not none {
+    if phase.is_review {
       <Slips/>
-    } else if owl.counsel is some(survey) {
-      <Counsel survey={survey}/>
     } else {
-      <Heckler/>
+      if owl.counsel is some(survey) { <Counsel survey={survey}/> } else { <Heckler/> }
+      <Nameplate on.change_opponent={@open = :opponent}/>
     }
-    if going_over.review is none { <Nameplate on.change_opponent={@open = :opponent}/> }
   </div>
   if comparison.revision is some(revision) { <Histories revision={revision}/> } else { <Primer/> }
 }

@@ -5,6 +5,7 @@ import ../rules/yard { Direction, max_steps }
 import ./going_over
 import ./hand
 import ./owl
+import ./phase
 import ./replay
 import ./session
 
@@ -42,7 +43,7 @@ pub fn keep_arrows(event: KeyEvent) {
 }
 
 pub fn press(event: KeyEvent) {
-  if going_over.review is not none { return press_in_review(event) }
+  if phase.is_review { return press_in_review(event) }
   pressed = @listener.press(event, commands) else return
   match pressed {
     :pick(piece) => pick(piece)

@@ -3,12 +3,16 @@ import ../rules/board { Board, Fate }
 import ../rules/history { History }
 import ../rules/revision { Revision }
 import ./hand
+import ./phase
 import ./replay
 import ./session
 
 // The yard shows the present, unless it has been wound back for a draft or a replay.
-pub live lines_played: Size =
-  hand.draft?.line else replay.lines_played else session.game.history.size()
+pub live lines_played: Size = match phase.now {
+  :draft(draft) => draft.line
+  :replay(_, count) => count
+  else => session.game.history.size()
+}
 
 pub live board: Board = session.game.history.board_after(@lines_played)
 

@@ -4,7 +4,7 @@ import widgets/dialog
 import ../rules/board { Board }
 import ../rules/opponent { Opponent }
 import ../rules/yard { Yard }
-import ../state/going_over
+import ../state/phase
 import ../state/session
 import ./farmyard { Farmyard }
 
@@ -44,11 +44,7 @@ pub view NewGameDialog(on.close) {
         </div>
       </fieldset>
       <footer>
-        if going_over.review is none
-            and not session.turns.is_empty()
-            and not session.game.is_over() {
-          <small>"This ends the game in progress."</small>
-        }
+        if phase.is_mid_game { <small>"This ends the game in progress."</small> }
         <button type="button" on.click={on.close()}>"Not now"</button>
         <button class="primary">"Begin"</button>
       </footer>

@@ -2,9 +2,8 @@
 import ../rules/order { Order, Piece }
 import ../rules/revision { Revision }
 import ../rules/yard { Square }
-import ../state/going_over
 import ../state/hand
-import ../state/replay
+import ../state/phase
 import ../state/scene
 import ../state/scrolling
 import ../state/session
@@ -19,10 +18,8 @@ pub view Playfield() {
     id={scrolling.yard_id}
     class="playfield"
     class.routed={@is_routed}
-    class.reviewed={going_over.review is not none}
-    class.past={
-      hand.draft is not none or replay.lines_played is not none or going_over.review is not none
-    }
+    class.reviewed={phase.is_review}
+    class.past={phase.is_wound_back}
   >
     <Farmyard board={scene.board} label="The yard: {words.score_text(scene.board)}">
       <Trails/>
@@ -39,16 +36,12 @@ pub view Playfield() {
         <Target order={order} square={square}/>
       }
     </div>
-    if hand.draft is some(draft) {
-      <p class="yard-label">"The yard before line {draft.line + 1}"</p>
-    } else if replay.lines_played is some(count) {
-      <p class="yard-label">
-        if count == scene.marked?.line {
-          "Back to line {count + 1}"
-        } else {
-          "Replaying line {count}"
-        }
+    match phase.now {
+      :draft(draft) => <p class="yard-label">"The yard before line {draft.line + 1}"</p>
+      :replay(revision, count) => <p class="yard-label">
+        if count == revision.line { "Back to line {count + 1}" } else { "Replaying line {count}" }
       </p>
+      else => {}
     }
     if session.retried_turn is some(number) {
       <p class="retry-label">"Second try, from turn {number}"</p>
@@ -59,14 +52,20 @@ pub view Playfield() {
 view Trails() {
   live history = session.game.history
 
-  if hand.draft is some(draft) {
-    <Trail board={scene.board} order={@history.orders[draft.line]} is_struck={true}/>
-  } else if scene.marked is some(revision) and replay.lines_played == revision.line {
-    <Trail board={scene.board} order={revision.struck()} is_struck={true}/>
-    <Trail board={scene.board} order={revision.amended()}/>
-  } else if hand.aim is none and scene.lines_played > 0 {
-    last = scene.lines_played - 1
-    <Trail board={@history.board_after(last)} order={@history.orders[last]}/>
+  match phase.now {
+    :draft(draft) => <Trail
+      board={scene.board}
+      order={@history.orders[draft.line]}
+      is_struck={true}
+    />
+    :replay(revision, count) if count == revision.line => {
+      <Trail board={scene.board} order={revision.struck()} is_struck={true}/>
+      <Trail board={scene.board} order={revision.amended()}/>
+    }
+    else => if hand.aim is none and scene.lines_played > 0 {
+      last = scene.lines_played - 1
+      <Trail board={@history.board_after(last)} order={@history.orders[last]}/>
+    }
   }
   if hand.aim is some(order) { <Trail board={scene.board} order={order}/> }
 }

@@ -2,9 +2,11 @@
 import icons { Icon }
 import ../rules/board { Board }
 import ../rules/game { Game, Outcome, Turn }
+import ../rules/revision { Revision }
 import ../state/going_over
 import ../state/hand { Draft }
 import ../state/owl
+import ../state/phase
 import ../state/replay
 import ../state/scrolling
 import ../state/session
@@ -13,30 +15,16 @@ import ./figures { Owl, Quill }
 import ./hopeless { HopelessChooser }
 import ./review { PastTurn, Stepper, Timeline }
 
+// The words and the buttons each keep their own element from one phase to the next, so that a
+// screen reader hears the words change.
 pub view Prompt() {
   <div class="prompt" tabindex="-1">
     // These come before the words, whose length varies, so that they stay under the finger.
-    if going_over.review is some(review) { <Stepper review={review}/> }
+    if phase.now is :review(review) { <Stepper review={review}/> }
     <p role="status"><Situation/></p>
-    if hand.hopeless is some(order) { <HopelessChooser order={order}/> }
-    <div id={scrolling.buttons_id} class="row">
-      if going_over.review is not none {
-        if session.turns.last()?.order().side() == :scribe {
-          <button class="primary" on.click={session.try_again()}>"Try this turn again"</button>
-        }
-        <button on.click={going_over.close()}>"Done"</button>
-      } else if session.game.is_over() {
-        <button class="primary" on.click={session.play_again()}>"Play again"</button>
-        <button on.click={go_over()}><Owl class="emblem"/>"Go over the game"</button>
-      } else if replay.lines_played is not none {
-        <button on.click={replay.skip()}>"Skip the replay"</button>
-      } else if hand.draft is some(draft) {
-        <DraftButtons draft={draft}/>
-      } else if session.is_scribes_turn {
-        <TurnButtons/>
-      }
-    </div>
-    if going_over.review is some(review) { <Timeline review={review}/> }
+    if phase.now is :hopeless(order) { <HopelessChooser order={order}/> }
+    <div id={scrolling.buttons_id} class="row"><Buttons/></div>
+    if phase.now is :review(review) { <Timeline review={review}/> }
     // This has a row of its own, away from the buttons that come and go.
     if session.retried_turn is not none {
       <button class="way-back ghost" on.click={session.go_back()}>"Back to the first game"</button>
@@ -44,28 +32,55 @@ pub view Prompt() {
   </div>
 }
 
-fn go_over() {
-  session.go_over()
-  scrolling.show_scores_and_yard()
+view Situation() {
+  match phase.now {
+    :review(_) => <PastTurn/>
+    :finished(outcome) => <GameResult outcome={outcome} board={session.game.board()}/>
+    :replay(revision, _) => <ReplayWords revision={revision}/>
+    :gooses_turn => <strong>"The goose is thinking…"</strong>
+    :draft(draft) => <DraftWords draft={draft}/>
+    :hopeless(_) => <HopelessWords game={session.game}/>
+    :choosing => <strong>"Your turn."</strong> " {turn_news(session.game, session.turns.last())}"
+  }
 }
 
-view Situation() {
-  if going_over.review is not none {
-    <PastTurn/>
-  } else if session.game.outcome() is some(outcome) {
-    <GameResult outcome={outcome} board={session.game.board()}/>
-    if session.retried_turn is some(number) { " That was a second try, from turn {number}." }
-  } else if replay.lines_played is not none and session.revisions.last() is some(revision) {
-    author = if revision.author() == :goose { "The goose rewrites" } else { "You rewrite" }
-    <strong>"{author} line {revision.line + 1}!"</strong>
-    " It now reads “{words.order_text(revision.amended())}”, and all that follows must happen again."
-  } else if session.is_gooses_turn {
-    <strong>"The goose is thinking…"</strong>
-  } else if hand.proposal is some(proposal) {
+view Buttons() {
+  match phase.now {
+    :review(_) => <ReviewButtons/>
+    :finished(_) => <EndButtons/>
+    :replay(_, _) => <button on.click={replay.skip()}>"Skip the replay"</button>
+    :gooses_turn => {}
+    :draft(draft) => <DraftButtons draft={draft}/>
+    :hopeless(_) | :choosing => <TurnButtons/>
+  }
+}
+
+view GameResult(outcome: Outcome, board: Board) {
+  (yours, theirs) = (board.score(:scribe), board.score(:goose))
+
+  <strong class="game-result">
+    match outcome {
+      :won(:scribe) => "You win, {yours} to {theirs}."
+      :won(:goose) => "The goose wins, {theirs} to {yours}."
+      :drawn => "It’s a draw, at {yours} each."
+    }
+  </strong>
+  if session.retried_turn is some(number) { " That was a second try, from turn {number}." }
+}
+
+view ReplayWords(revision: Revision) {
+  author = if revision.author() == :goose { "The goose rewrites" } else { "You rewrite" }
+
+  <strong>"{author} line {revision.line + 1}!"</strong>
+  " It now reads “{words.order_text(revision.amended())}”, and all that follows must happen again."
+}
+
+view DraftWords(draft: Draft) {
+  if hand.proposal is some(proposal) {
     board = proposal.after.board()
     <strong>"{words.order_text(proposal.amended())}."</strong>
     " You’d hold {board.score(:scribe)} to the goose’s {board.score(:goose)}, with {words.fallout_text(proposal)}."
-  } else if hand.draft is some(draft) {
+  } else {
     <strong>
       "Line {draft.line + 1} says “{words.order_text(session.game.history.orders[draft.line])}.”"
     </strong>
@@ -74,16 +89,15 @@ view Situation() {
     } else {
       " Each square shows what going there would do to your lead today."
     }
-  } else if session.game.is_stuck() {
-    <strong>"No order of yours is possible."</strong>
-    if session.game.ink_left() > 0 and session.game.lines_left() > 1 {
-      " The one you write will be blotted, but a revision could bring it back."
-    } else {
-      " The one you write will be blotted."
-    }
+  }
+}
+
+view HopelessWords(game: Game) {
+  <strong>"No order of yours is possible."</strong>
+  if game.ink_left() > 0 and game.lines_left() > 1 {
+    " The one you write will be blotted, but a revision could bring it back."
   } else {
-    <strong>"Your turn."</strong>
-    " {turn_news(session.game, session.turns.last())}"
+    " The one you write will be blotted."
   }
 }
 
@@ -147,14 +161,19 @@ view StepButton(label: Str, icon: icons.Drawing, line: Size?) {
   </button>
 }
 
-view GameResult(outcome: Outcome, board: Board) {
-  (yours, theirs) = (board.score(:scribe), board.score(:goose))
+view EndButtons() {
+  <button class="primary" on.click={session.play_again()}>"Play again"</button>
+  <button on.click={go_over()}><Owl class="emblem"/>"Go over the game"</button>
+}
 
-  <strong class="game-result">
-    match outcome {
-      :won(:scribe) => "You win, {yours} to {theirs}."
-      :won(:goose) => "The goose wins, {theirs} to {yours}."
-      :drawn => "It’s a draw, at {yours} each."
-    }
-  </strong>
+fn go_over() {
+  session.go_over()
+  scrolling.show_scores_and_yard()
+}
+
+view ReviewButtons() {
+  if session.turns.last()?.order().side() == :scribe {
+    <button class="primary" on.click={session.try_again()}>"Try this turn again"</button>
+  }
+  <button on.click={going_over.close()}>"Done"</button>
 }
