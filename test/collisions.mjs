@@ -2,7 +2,8 @@
 // A change of opponent in one tab, just as the goose answers in another.
 import assert from "node:assert/strict"
 import { setTimeout as sleep } from "node:timers/promises"
-import { firstTurns, openGame, runTests } from "./support/browser.mjs"
+import { openGame, runTests } from "./support/browser.mjs"
+import { firstTurns } from "./support/games.mjs"
 
 const answers = ["White piece, two steps south.", "Gold piece, three steps west."]
 
@@ -55,23 +56,37 @@ async function changeAfter(delay) {
   await expectChangeAndOneAnswer([player, changer])
 }
 
+// The page waits this long for a worker, and then searches on its own thread. It's
+// `worker_patience`, in site/src/state/thinking.stet.
+const workerPatience = 3000
+
+// Runs in the page, and holds its thread up for `searchTime` as it gives up on a worker, as a long
+// search would. The page has no hook for that moment, so this goes by the timer that waits for the
+// worker, and no other is set for nearly so long. It resolves just before the thread is held.
+function slowOwnSearch(workerPatience, searchTime) {
+  const later = window.setTimeout
+  const isWaitForWorker = delay => Math.abs(delay - workerPatience) < 100
+  return new Promise(resolve => {
+    window.setTimeout = (work, delay) => {
+      if (!isWaitForWorker(delay)) return later(work, delay)
+      return later(() => {
+        resolve()
+        later(() => {
+          for (const end = Date.now() + searchTime; Date.now() < end; );
+          work()
+        })
+      }, delay)
+    }
+  })
+}
+
 // The first tab gets no worker, and its search holds it up for 4 s, as it might on a slow phone.
 // Meanwhile another is opened, changes the bird and answers.
 async function changeDuringSearch() {
   const player = await openGame(firstTurns(6))
   await player.run(watchLine7)
   player.site.holds = () => true
-  const searching = player.run(() => new Promise(resolve => {
-    const later = setTimeout
-    window.setTimeout = (work, delay) => delay < 2000 ? later(work, delay) : later(() => {
-      resolve()
-      later(() => {
-        for (const end = Date.now() + 4000; Date.now() < end; );
-        work()
-      })
-    }, delay)
-  }))
-
+  const searching = player.run(slowOwnSearch, workerPatience, 4000)
   await player.click("Blue piece", "Blue piece, two steps north")
   await searching
   player.site.release()

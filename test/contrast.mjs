@@ -2,7 +2,8 @@
 // With forced colors, light or dark, what's chosen is marked and what's drawn can be seen. It's
 // judged from pictures, by brightness alone, so a difference of hue doesn't count.
 import assert from "node:assert/strict"
-import { firstTurns, openGame, runTests } from "./support/browser.mjs"
+import { openGame, runTests } from "./support/browser.mjs"
+import { firstTurns } from "./support/games.mjs"
 import { checkScreen, screenTitles } from "./support/screens.mjs"
 
 async function force(tab, theme) {

@@ -1,7 +1,8 @@
 #!/usr/bin/env node
 // Every word is whole and uncovered, in a narrow window and with large text.
 import assert from "node:assert/strict"
-import { firstTurns, openGame, runTests } from "./support/browser.mjs"
+import { openGame, runTests } from "./support/browser.mjs"
+import { clicksToRetry, firstTurns } from "./support/games.mjs"
 import { checkScreen, screenTitles } from "./support/screens.mjs"
 
 // Runs in the page, and lists what's wrong with its words, or with those of an open dialog.
@@ -108,7 +109,7 @@ await runTests({
   async "so can a draft in a second try, whose scores, yard and buttons are in view together"() {
     const tab = await openGame(firstTurns(26))
     await tab.resize(390, 800, 16)
-    await tab.tryTurnAgain(23)
+    await tab.click(...clicksToRetry(23))
     await tab.click("Revise line 18")
     await tab.until(() => [...document.querySelectorAll(".scoreboard, .playfield, .yard-label, #yard-buttons button")]
       .map(element => element.getBoundingClientRect())

@@ -2,15 +2,17 @@
 // The goose and the owl give their usual answers when the network stalls after the page has loaded.
 import assert from "node:assert/strict"
 import { setTimeout as sleep } from "node:timers/promises"
-import { firstTurns, openGame, runTests } from "./support/browser.mjs"
+import { openGame, runTests } from "./support/browser.mjs"
+import { firstTurns } from "./support/games.mjs"
 
-// Each has its saved turns, what's clicked, the words that show with the answer, and where that is.
-const goose = [[], ["Gray piece, two steps north"], "The goose wrote", ".entry .order"]
-const counsel = [firstTurns(8), ["Ask the owl"], "wisest", ".suggestion"]
-const verdict = [firstTurns(26), ["Go over the game"], "4 slips", ".slip"]
+// Each question opens its saved `turns` and makes its `clicks`. Once the words in `readyWhen` show,
+// its answer is the text of whatever matches `answerIn`.
+const goose = { turns: [], clicks: ["Gray piece, two steps north"], readyWhen: "The goose wrote", answerIn: ".entry .order" }
+const counsel = { turns: firstTurns(8), clicks: ["Ask the owl"], readyWhen: "wisest", answerIn: ".suggestion" }
+const verdict = { turns: firstTurns(26), clicks: ["Go over the game"], readyWhen: "4 slips", answerIn: ".slip" }
 
 // The owl is still waiting when the goose begins to.
-const overlap = [[], ["Ask the owl", ...goose[1]], ...goose.slice(2)]
+const overlap = { ...goose, clicks: ["Ask the owl", ...goose.clicks] }
 
 // As on a slow device, a worker that has started takes this much longer over each job.
 const slowWorkers = (tab, delay) => tab.run(delay => {
@@ -28,13 +30,13 @@ const stalls = {
   "requests get through after 4 s": ({ site }) => { site.holds = () => true; setTimeout(site.release, 4000) },
 }
 
-async function ask([turns, clicks, words, selector], setUp) {
+async function ask({ turns, clicks, readyWhen, answerIn }, setUp) {
   const tab = await openGame(turns)
   await setUp(tab)
   await tab.click(...clicks)
   const start = Date.now()
-  await tab.waitFor(words)
-  return { tab, time: Date.now() - start, answer: await tab.texts(selector) }
+  await tab.waitFor(readyWhen)
+  return { tab, time: Date.now() - start, answer: await tab.texts(answerIn) }
 }
 
 // How many calls the page's own thread makes for a verdict.

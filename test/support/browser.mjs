@@ -9,17 +9,6 @@ import { setTimeout as sleep } from "node:timers/promises"
 
 const types = { ".html": "text/html", ".js": "text/javascript", ".css": "text/css", ".svg": "image/svg+xml" }
 
-// The same game as in site/src/rules/samples.tests.
-const squandered = [
-  "gray 2 north", "white 3 south", "blue 3 north", "white 2 south", "plum 1 east",
-  "4: gold 3 south", "plum 2 north", "gold 3 west", "plum 3 north", "gold 2 east", "blue 1 south",
-  "2: gold 1 south", "plum 3 west", "red 1 east", "blue 3 north", "gold 3 east", "10: blue 1 north",
-  "red 3 east", "blue 3 east", "gold 3 north", "gray 3 east", "7: gold 1 south", "5: blue 2 south",
-  "9: red 1 south", "plum 3 west", "red 3 south",
-]
-
-export const firstTurns = count => squandered.slice(0, count)
-
 function turn(words) {
   const [, line, piece, steps, direction] = words.match(/^(?:(\d+): )?(\w+) (\d) (\w+)$/)
   const order = { piece, steps: Number(steps), direction }
@@ -141,10 +130,6 @@ class Tab {
   setMedia(features = {}) {
     const all = Object.entries({ "prefers-reduced-motion": "reduce", ...features })
     return this.send("Emulation.setEmulatedMedia", { features: all.map(([name, value]) => ({ name, value })) })
-  }
-
-  async tryTurnAgain(number) {
-    await this.click("Go over the game", ...Array(number).fill("Next turn"), "Try this turn again")
   }
 
   close() { return send("Target.disposeBrowserContext", { browserContextId: this.context }) }
