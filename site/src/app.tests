@@ -1,8 +1,8 @@
 // Taking turns, from the first order to the result.
-import test_tabs { css, open_tab, wait }
+import test_tabs { becomes_true, css, open_tab, wait }
 import ./pages {
-  blotted_lines, holdings, named_bird, open_game, place_of, quill, remark, scores, status,
-  written_orders,
+  blotted_lines, click_all, give, holdings, named_bird, open_game, place_of, quill, remark, scores,
+  status, written_orders,
 }
 import ./rules/samples { ambush, pacing, rout, squandered }
 
@@ -114,4 +114,37 @@ test "the goose's remark and the warning about a new game follow the game from s
 
   tab.click("New game")
   expect tab.is_visible("This ends the game in progress.") == is_in_progress
+}
+
+test "the example in README.md runs as shown, on a first visit or in a new game with any seed" {
+  tab = open_tab("/")
+  for _ in 0..each(0..4) {
+    click_all(tab, ["New game", "The Goose", "The Rickyard", "Begin"])
+  }
+
+  for way in ["two steps north", "one step north"] {
+    give(tab, "Blue", way)
+    wait(1s)
+  }
+
+  expect written_orders(tab) == [
+    "Blue piece, two steps north.",
+    "White piece, three steps south.",
+    "Blue piece, one step north.",
+    "Gold piece, three steps south.",
+  ]
+
+  give(tab, "Blue", "three steps east")
+  wait(5s)
+  expect status(tab) == "Your turn. The goose rewrote line 4."
+  expect written_orders(tab)[3] == "Gold piece, two steps south." and blotted_lines(tab) == ["5"]
+  expect tab.texts(css("#record .blotted .note")) == ["gold blocks it"]
+  expect scores(tab) == ["6", "8"] and quill(tab) == "Your quill, 3 turns left"
+
+  click_all(tab, ["Revise line 3", "Blue piece, three steps north"])
+  expect tab.texts(css(".target[aria-pressed=true]")) == ["+7"]
+  tab.click("Rewrite history")
+  expect becomes_true(5s, () => status(tab) == "The goose is thinking…")
+  expect tab.texts(css("#record .returned .line-number")) == ["5"] and blotted_lines(tab) == []
+  expect scores(tab) == ["11", "6"] and quill(tab) == "Goose’s quill, 3 turns left"
 }
