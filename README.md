@@ -108,7 +108,7 @@ A browser has no lock on its storage, which leaves four limits.
 - A turn is accepted exactly when the rules allow it. A revision changes one line and hands over the quill, an unused quill passes on when its loan ends, and the ink is never overdrawn.
 - Nobody can alter a rival's order or write one in a rival's name. A revision never ends the game, and a game that isn't over always has a legal turn.
 - A score counts each square that a side holds, and the side with more at the end wins. No order costs its own side a square, or gains more squares than it has steps.
-- A revision's swing is the change in its author's lead. The lines that it's said to blot or restore, and the pieces that it's said to cost or save, are exactly those that differ between its two histories. Taking it back reverses all of these.
+- A revision's swing is the change in its author's lead between the ends of its two histories. The later lines that it's said to blot or restore, and the pieces that it's said to cost or save, are exactly those that differ between them. Taking it back reverses all of these.
 
 **The saved game**
 
@@ -118,7 +118,7 @@ A browser has no lock on its storage, which leaves four limits.
 
 **Second tries and changes of opponent**
 
-- A try begins exactly when the game is finished, the turn was yours, and the save hasn't changed since the review began. It has the turns before that one, and the same yard, opponent and seed.
+- A try begins exactly when the game is finished, the turn was yours, and the save hasn't changed since the review began. It has the turns before that one, and the same yard, opponent and seed, and goes on by the same rules.
 - No turn, further try or change of opponent alters the first game or its bird. Going back restores that game, finished, unless another tab has dropped the try or replaced the game.
 - The goose has an answer to repeat exactly when the try has followed the earlier game so far, and its opponent hasn't been changed. That answer is legal. An answer counts as repeated exactly when it's that one, and does until the goose's next. None does just after a try begins, or after a change.
 - A change is made exactly when the chosen bird is another one and the game isn't finished. It affects no game with another yard or seed, and no try from another turn.
